@@ -1,0 +1,40 @@
+// A slow model of breeding, for the tests. It lays out each parent's four slots and tries every
+// draw, and it shares no logic with the program.
+import ./flowers { Dose, Form }
+
+// The working copies in each way of taking two of a parent's four slots.
+fn gametes(copies: Int) -> List<Int> {
+  slots = List.filled(4 - copies, 0) + List.filled(copies, 1)
+  var found = List<Int>()
+  for first in 0..4 {
+    for second in first + 1..4 { found.push(slots[first] + slots[second]) }
+  }
+
+  found
+}
+
+fn children(mother: Int, father: Int) -> List<Int> {
+  gametes(mother).flat_map(hers => gametes(father).map(his => hers + his))
+}
+
+fn color(red: Int, yellow: Int) -> Form {
+  if red >= 3 { return :crimson }
+  if yellow >= 2 {
+    return if red > 0 { :orange } else { :yellow }
+  }
+
+  if red > 0 { :pink } else { :white }
+}
+
+fn shape(ball: Int, curl: Int) -> Form {
+  if ball >= 3 { return :pompon }
+  if curl >= 3 { :spiky } else if curl == 2 { :ruffled } else { :flat }
+}
+
+// How many of a cross's 1,296 equally likely seedlings have this form.
+pub fn seedlings_with(mother: Dose, father: Dose, form: Form) -> Int {
+  lowers = children(mother.lower, father.lower)
+  children(mother.upper, father.upper).sum(upper => {
+    lowers.count(lower => color(upper, lower) == form or shape(upper, lower) == form)
+  })
+}
