@@ -64,6 +64,8 @@ pub fn Flower.form(self, of: Trait) -> Form {
   }
 }
 
+pub fn Flower.shows(self, form: Form) -> Bool { @form(form.of) == form }
+
 // Whether some seedling of these parents has this form.
 pub spec fn can_produce(mother: Dose, father: Dose, form: Form) -> Bool {
   any upper in 0..=4 {
@@ -75,6 +77,14 @@ pub spec fn can_produce(mother: Dose, father: Dose, form: Form) -> Bool {
   }
 }
 
+// Whether some seedling of these parents has this flower.
+pub spec fn is_child(mother: Plant, father: Plant, flower: Flower) -> Bool {
+  flower.color.of == :color
+    and can_produce(mother.color, father.color, flower.color)
+    and flower.shape.of == :shape
+    and can_produce(mother.shape, father.shape, flower.shape)
+}
+
 fn inherit(mother: Dose, father: Dose, edit rng: Rng) -> Dose {
   upper = genes.inherit(mother.upper, father.upper, edit rng)
   lower = genes.inherit(mother.lower, father.lower, edit rng)
@@ -83,8 +93,7 @@ fn inherit(mother: Dose, father: Dose, edit rng: Rng) -> Dose {
 
 // Raises one seedling, and returns all that the grower can see of it.
 pub fn breed(mother: Plant, father: Plant, edit rng: Rng) -> Flower {
-  claim result.color.of == :color and can_produce(mother.color, father.color, result.color)
-  claim result.shape.of == :shape and can_produce(mother.shape, father.shape, result.shape)
+  claim is_child(mother, father, result)
 
   color = inherit(mother.color, father.color, edit rng)
   shape = inherit(mother.shape, father.shape, edit rng)

@@ -1,0 +1,119 @@
+// How well the guesses for two parents explain the seedlings of their cross.
+//
+// Nothing here is given the hidden counts, so a verdict can't give them away. Whether a guess is
+// impossible is decided in whole numbers. Floats only ever choose among the other verdicts.
+import ./flowers { Dose, Flower, Form, Plant, Trait }
+import ./guesses { DoseGuess, Guess }
+
+// From best to worst. `open` means that the blanks can still be filled in so that the guess fits.
+pub type Verdict = fits | open | unlikely | impossible
+
+// A count is unlikely if one so high, or one so low, comes up less than once in this many tries.
+pub const rarity = 200
+
+// Whether the guesses have a filling that could have produced each seedling that has one of
+// `forms`.
+pub spec fn is_possible(
+  mother: DoseGuess,
+  father: DoseGuess,
+  forms: [Form],
+  seen: [Flower],
+) -> Bool {
+  any hers: Dose {
+    any his: Dose {
+      mother.allows(hers) and father.allows(his) and explains(hers, his, forms, seen)
+    }
+  }
+}
+
+spec fn explains(mother: Dose, father: Dose, forms: [Form], seen: [Flower]) -> Bool {
+  every form in forms {
+    every flower in seen {
+      if flower.shows(form) { flowers.can_produce(mother, father, form) }
+    }
+  }
+}
+
+// The chance that exactly `count` of `total` seedlings have a form whose chance is `chance`.
+fn binomial(count: Int, total: Int, chance: F64) -> F64 {
+  var choices = 1.0
+  for taken in 0..count { choices *= F64(total - taken) / F64(taken + 1) }
+  choices * chance.powi(count) * (1.0 - chance).powi(total - count)
+}
+
+fn is_rare(count: Int, total: Int, odds: Int) -> Bool {
+  chance = F64(odds) / F64(flowers.trait_outcomes)
+  var fewer = 0.0
+  for lower in 0..count { fewer += binomial(lower, total, chance) }
+
+  at_most = fewer + binomial(count, total, chance)
+  at_least = 1.0 - fewer
+  min(at_most, at_least) < 1.0 / F64(rarity)
+}
+
+fn could_produce(mother: Dose, father: Dose, forms: [Form], seen: [Flower]) -> Bool {
+  claim result == explains(mother, father, forms, seen)
+
+  forms.all(
+    form => flowers.form_odds(mother, father, form) > 0
+      or not seen.any(flower => flower.shows(form))
+  )
+}
+
+fn needs_luck(mother: Dose, father: Dose, forms: [Form], seen: [Flower]) -> Bool {
+  forms.any(form => {
+    is_rare(
+      seen.count(flower => flower.shows(form)),
+      seen.size,
+      flowers.form_odds(mother, father, form),
+    )
+  })
+}
+
+fn any_filling(mother: DoseGuess, father: DoseGuess, holds: fn(Dose, Dose) -> Bool) -> Bool {
+  fathers = father.fillings()
+  mother.fillings().any(hers => fathers.any(his => holds(hers, his)))
+}
+
+// Judges some of one trait's forms together, by the best way to fill in the blanks.
+pub fn judge_forms(mother: DoseGuess, father: DoseGuess, forms: [Form], seen: [Flower]) -> Verdict {
+  claim (result != :impossible) == is_possible(mother, father, forms, seen)
+
+  if not any_filling(mother, father, (hers, his) => could_produce(hers, his, forms, seen)) {
+    return :impossible
+  }
+
+  can_fit = any_filling(mother, father, (hers, his) => {
+    could_produce(hers, his, forms, seen) and not needs_luck(hers, his, forms, seen)
+  })
+
+  if not can_fit { return :unlikely }
+
+  if mother.is_complete() and father.is_complete() { :fits } else { :open }
+}
+
+// Judges a whole cross, by the worse of its two traits.
+pub fn judge(mother: Guess, father: Guess, seen: [Flower]) -> Verdict {
+  claim (result != :impossible)
+    == (is_possible(mother.color, father.color, Trait.color.forms(), seen)
+      and is_possible(mother.shape, father.shape, Trait.shape.forms(), seen))
+
+  color = judge_forms(mother.color, father.color, Trait.color.forms(), seen)
+  shape = judge_forms(mother.shape, father.shape, Trait.shape.forms(), seen)
+  if Int(color) > Int(shape) { color } else { shape }
+}
+
+// The harm that must never happen: a player is told that right answers are impossible.
+pub proof fn the_truth_is_never_impossible(
+  mother: Plant,
+  father: Plant,
+  mother_guess: Guess,
+  father_guess: Guess,
+  seen: [Flower],
+) {
+  require mother_guess.color.allows(mother.color), mother_guess.shape.allows(mother.shape)
+  require father_guess.color.allows(father.color), father_guess.shape.allows(father.shape)
+  require every flower in seen { flowers.is_child(mother, father, flower) }
+
+  claim judge(mother_guess, father_guess, seen) != :impossible
+}
