@@ -1,0 +1,144 @@
+// One game, from the first cross to the final choice. This is the only module that holds the hidden
+// counts during play.
+import random { Rng }
+import ./crosses { Cross, Pot }
+import ./flowers { Flower, Plant }
+import ./genes { Copies }
+import ./guesses { Gene, Guess }
+import ./puzzles { Puzzle }
+import ./verdicts { Verdict }
+
+pub const garden_rows = 8
+
+// Many ratios are in sixths, so this makes many expected counts whole.
+pub const row_size = 18
+
+pub const full_marks = 100
+
+pub data Row { cross: Cross, seedlings: List<Flower> }
+
+// Opening the request ends the sowing, and choosing its parents ends the game.
+pub type Stage = sowing | choosing | finished(Cross)
+
+pub type Game {
+  puzzle: Puzzle,
+  rng: Rng,
+  pub readonly number: Size,
+  pub readonly stage: Stage = :sowing,
+  pub readonly garden: List<Row> = [],
+  pub readonly guesses: [Guess; 6] = [Guess {}; 6],
+}
+  claim @garden.size <= garden_rows
+  claim every row in @garden { is_true_row(@puzzle, row) }
+  // The plants and the request never change, and nor does a row that has been grown.
+  claim every method {
+    @puzzle == old @puzzle
+      and @garden.size >= (old @garden).size
+      and @garden[..(old @garden).size] == old @garden
+  }
+
+// Every seedling in the row is one that its two real parents can have.
+spec fn is_true_row(puzzle: Puzzle, row: Row) -> Bool {
+  row.seedlings.size == row_size and every flower in row.seedlings {
+    flowers.is_child(puzzle.plant(row.cross.mother), puzzle.plant(row.cross.father), flower)
+  }
+}
+
+// The same number always deals the same puzzle.
+pub fn Game.new(number: Size) -> Game {
+  var rng = random.new(number)
+  puzzle = puzzles.deal(edit rng)
+  Game { puzzle, rng, number }
+}
+
+// The flower that an inherited plant has itself.
+pub fn Game.bloom(self, pot: Pot) -> Flower { @puzzle.plant(pot).flower() }
+
+pub fn Game.guess(self, pot: Pot) -> Guess { @guesses[Int(pot)] }
+
+// The table can't be changed once the answers are out.
+pub fn Game.set_guess(edit self, pot: Pot, gene: Gene, copies: Copies?) {
+  if @stage is not :finished(_) { @guesses[Int(pot)].set(gene, copies) }
+}
+
+pub fn Game.can_sow(self) -> Bool { @stage is :sowing and @garden.size < garden_rows }
+
+// Grows one row of a cross, if there's room and it isn't too late.
+pub fn Game.sow(edit self, cross: Cross) {
+  claim if old @stage is :sowing and (old @garden).size < garden_rows {
+    @garden.size == (old @garden).size + 1 and @garden[@garden.size - 1].cross == cross
+  } else {
+    @garden == old @garden
+  }
+
+  if not @can_sow() { return }
+  (mother, father) = (@puzzle.plant(cross.mother), @puzzle.plant(cross.father))
+  var seedlings = List<Flower>()
+  for _ in 0..row_size { seedlings.push(flowers.breed(mother, father, edit @rng)) }
+  @garden.push(Row { cross, seedlings })
+}
+
+// The seedlings in all of this cross's rows.
+pub fn Game.seedlings(self, cross: Cross) -> List<Flower> {
+  claim every flower in result {
+    flowers.is_child(@puzzle.plant(cross.mother), @puzzle.plant(cross.father), flower)
+  }
+
+  @garden.filter(row => row.cross == cross).flat_map(row => row.seedlings)
+}
+
+// Each cell of this plant's row of the table is either blank or right.
+spec fn Game.has_no_mistake(self, pot: Pot) -> Bool {
+  @guess(pot).color.allows(@puzzle.plant(pot).color)
+    and @guess(pot).shape.allows(@puzzle.plant(pot).shape)
+}
+
+pub fn Game.verdict(self, cross: Cross) -> Verdict {
+  claim if @has_no_mistake(cross.mother) and @has_no_mistake(cross.father) { result != :impossible }
+
+  verdicts.judge(@guess(cross.mother), @guess(cross.father), @seedlings(cross))
+}
+
+pub fn Game.open_request(edit self) {
+  if @stage is :sowing { @stage = :choosing }
+}
+
+// This is none while the request is sealed.
+pub fn Game.request(self) -> Flower? {
+  claim result == if @stage is :sowing { none } else { some(@puzzle.request) }
+
+  if @stage is :sowing { none } else { @puzzle.request }
+}
+
+// There's only one final choice, and it comes after the request is opened.
+pub fn Game.choose(edit self, cross: Cross) {
+  claim @stage == if old @stage is :choosing { Stage.finished(cross) } else { old @stage }
+
+  if @stage is :choosing { @stage = :finished(cross) }
+}
+
+// All that's revealed at the end.
+pub data Outcome { puzzle: Puzzle, choice: Cross, score: Int }
+
+pub fn Game.outcome(self) -> Outcome? {
+  claim (result is not none) == (@stage is :finished(_))
+  claim if result is some(outcome) {
+    spec chosen = puzzles.odds(@puzzle.plants, outcome.choice, @puzzle.request)
+    @stage == :finished(outcome.choice)
+      and outcome.puzzle == @puzzle
+      and outcome.score == 100 * chosen / @puzzle.best_odds
+  }
+
+  // A pair gets full marks just if no other pair would have done better.
+  claim if result is some(outcome) {
+    0 <= outcome.score <= 100
+      and (outcome.score == 100) == every other: Cross {
+        puzzles.odds(@puzzle.plants, other, @puzzle.request)
+          <= puzzles.odds(@puzzle.plants, outcome.choice, @puzzle.request)
+      }
+  }
+
+  :finished(choice) = @stage else return none
+  odds = puzzles.odds(@puzzle.plants, choice, @puzzle.request)
+  Outcome { puzzle: @puzzle, choice, score: full_marks * odds / @puzzle.best_odds }
+}
