@@ -1,0 +1,52 @@
+// The top of the screen: the player's table, and the guide to what each count does.
+import extra/term_ui as ui
+import extra/tui { Run, Style }
+import ./app { App }
+import ./crosses { Pot }
+import ./guesses { Gene }
+import ./ink { line, muted, run, strong }
+
+const bloom_width = 17
+
+fn cell_width(gene: Gene) -> Size { max(gene.title.size + 1, 5) }
+
+pub fn guess_table(state: App) {
+  ui.panel("Your table: copies of each gene", width: :fixed(45), () => {
+    titles = Gene.all.map(gene => run(ink.centered(gene.title, cell_width(gene)), strong))
+    line([run("  blooms".pad_end(2 + bloom_width), muted)] + titles)
+    for pot in Pot.all { line(plant_row(state, pot)) }
+  })
+}
+
+fn plant_row(state: App, pot: Pot) -> List<Run> {
+  bloom = state.game.bloom(pot)
+  var runs: List<Run> = [run("{pot.letter} ", strong), ink.flower_label(bloom, bloom_width)]
+  for gene in Gene.all { runs.push(guess_cell(state, pot, gene)) }
+  if not state.game.guess(pot).could_bloom_as(bloom) { runs.push(run("≠", ink.warning)) }
+  runs
+}
+
+fn guess_cell(state: App, pot: Pot, gene: Gene) -> Run {
+  text = if state.game.guess(pot).cell(gene) is some(copies) { "{copies}" } else { "·" }
+  has_cursor = state.pot == pot and state.gene == gene
+  run(ink.centered(if has_cursor { "[{text}]" } else { text }, cell_width(gene)), Style {
+    reverse: has_cursor,
+  })
+}
+
+pub fn field_guide() {
+  ui.panel("Field guide", width: :fill, () => {
+    line([run("         Yellow 0-1  Yellow 2-4", strong)])
+    line([run("Red 0    ", strong), ink.form_label(:white, 12), ink.form_label(:yellow, 0)])
+    line([run("Red 1-2  ", strong), ink.form_label(:pink, 12), ink.form_label(:orange, 0)])
+    line([run("Red 3-4  ", strong), ink.form_label(:crimson, 0), run(", masks Yellow", muted)])
+    line([run("    Curl   0-1     2        3-4", strong)])
+    line([
+      run("Ball 0-2 ", strong),
+      ink.form_label(:flat, 7),
+      ink.form_label(:ruffled, 10),
+      ink.form_label(:spiky, 0),
+    ])
+    line([run("Ball 3-4 ", strong), ink.form_label(:pompon, 0), run(", masks Curl", muted)])
+  })
+}
