@@ -1,5 +1,5 @@
 // The state of the interface, and what the player can do to it. The rules are in games.stet.
-import ./crosses { Pot }
+import ./crosses { Cross, Pot }
 import ./games { Game }
 import ./genes { Copies }
 import ./guesses { Gene }
@@ -9,6 +9,12 @@ pub data App {
   // The table's cursor.
   pot: Pot = :a,
   gene: Gene = :red,
+  // The pair that's being looked at, which needn't have been sown.
+  cross: Cross = Cross { mother: :a, father: :b },
+  // A new pair is named by two letters. This is the first, until the second is typed.
+  first_parent: Pot? = none,
+  // Why the last key did nothing.
+  notice: Text = "",
 }
 
 // A puzzle's number, short enough to pass on to a friend.
@@ -24,3 +30,40 @@ pub fn App.move_cursor(edit self, right: Int, down: Int) {
 
 // The cursor stays put, so that one count after another can be tried.
 pub fn App.type_guess(edit self, copies: Copies?) { @game.set_guess(@pot, @gene, copies) }
+
+pub fn App.name_parent(edit self, pot: Pot) {
+  first = @first_parent else {
+    @first_parent = pot
+    return
+  }
+
+  if Cross.between(first, pot) is some(cross) {
+    @cross = cross
+    @first_parent = none
+  } else {
+    @notice = "A dahlia can't pollinate itself. Press another plant's letter, or Esc."
+  }
+}
+
+// The crosses in the garden, once each, in the order that they were first sown.
+fn App.sown_crosses(self) -> List<Cross> { Set.of(@game.garden.map(row => row.cross)).keys() }
+
+// Looks at the next sown cross if `step` is 1, and the previous one if it's -1.
+pub fn App.step_cross(edit self, step: Int) {
+  @first_parent = none
+  listed = @sown_crosses()
+  if listed.is_empty() { return }
+  next = if listed.find(@cross) is some(at) { at + step } else { 0 }
+  @cross = listed[next.floor_mod(listed.size)]
+}
+
+pub fn App.sow(edit self) {
+  if @first_parent is not none {
+    // Sowing the pair from before would waste a row.
+    @notice = "Press the second parent's letter first, or Esc."
+  } else if @game.can_sow() {
+    @game.sow(@cross)
+  } else {
+    @notice = "The garden is full."
+  }
+}

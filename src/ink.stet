@@ -3,6 +3,7 @@
 import extra/term_ui as ui
 import extra/tui { Color, Run, Style }
 import ./flowers { Flower, Form }
+import ./verdicts { Verdict }
 
 pub const muted = Style { dim: true }
 pub const strong = Style { bold: true }
@@ -49,6 +50,20 @@ pub fn flower_label(flower: Flower, width: Size = 0) -> Run {
   run("{symbol(flower.shape)} {flower_name(flower)}".pad_end(width), Style {
     color: tint(flower.color),
   })
+}
+
+pub table verdict_symbol(verdict: Verdict) -> Str {
+  :fits       => "✓"
+  :open       => "…"
+  :unlikely   => "?"
+  :impossible => "✗"
+}
+
+pub table verdict_style(verdict: Verdict) -> Style {
+  :fits       => Style { color: :green }
+  :open       => Style { dim: true }
+  :unlikely   => Style { color: :yellow, bold: true }
+  :impossible => Style { color: :red, bold: true }
 }
 
 // Draws a row that lists keys and what they do.

@@ -1,6 +1,8 @@
 // The layout of the screen, and what each key does.
 import extra/term_ui as ui
 import ./app { App }
+import ./crosses { Pot }
+import ./garden_panel
 import ./ink { line, muted, run, strong }
 import ./table_panels
 
@@ -10,6 +12,12 @@ const screen_rows = 24
 // This runs again after every key, so change the state only inside a handler, such as
 // `if ui.is_pressed(…)`.
 pub fn show(edit state: App) {
+  // A notice lasts until the next key, which goes on to its usual handler.
+  ui.intercept_keys(_ => {
+    state.notice.clear()
+    false
+  })
+
   ui.with_size((columns, rows) => {
     if columns < screen_columns or rows < screen_rows {
       ui.text(
@@ -21,6 +29,7 @@ pub fn show(edit state: App) {
       })
 
       table_keys(edit state)
+      cross_keys(edit state)
     }
   })
 
@@ -34,7 +43,16 @@ fn board(state: App) {
     table_panels.field_guide()
   })
 
-  ink.key_line([("arrows", "move"), ("0-4", "guess"), ("q", "quit")])
+  ui.row(height: :fixed(12), () => garden_panel.show(state))
+  line([run(" {state.notice}", ink.warning)])
+  ink.key_line([
+    ("arrows", "move"),
+    ("0-4", "guess"),
+    ("a-f", "pair"),
+    ("s", "sow"),
+    ("Tab", "next"),
+    ("q", "quit"),
+  ])
 }
 
 fn table_keys(edit state: App) {
@@ -50,4 +68,19 @@ fn table_keys(edit state: App) {
   if ui.is_pressed(:backspace) or ui.is_pressed(:delete) or ui.is_pressed(:char(' ')) {
     state.type_guess(none)
   }
+}
+
+fn cross_keys(edit state: App) {
+  for pot in Pot.all {
+    if ui.is_pressed(:char(pot.letter)) or ui.is_pressed(:char(pot.letter.lower_ascii())) {
+      state.name_parent(pot)
+    }
+  }
+
+  if ui.is_pressed(:escape) { state.first_parent = none }
+  if ui.is_pressed(:tab) { state.step_cross(1) }
+  if ui.is_pressed(:tab, mods: :shift) { state.step_cross(-1) }
+
+  // This isn't Enter, which a player may press out of habit after typing a guess.
+  if ui.is_pressed(:char('s')) { state.sow() }
 }

@@ -53,3 +53,40 @@ test "a large terminal has the board in its middle" {
   var state = App.new(1)
   expect type_keys(edit state, "", (120, 40)).lines()[8].starts_with(" ".repeat(21) + "What the")
 }
+
+fn sown(keys: Str) -> List<Text> {
+  var state = App.new(1)
+  _ = type_keys(edit state, keys)
+  state.game.garden.map(row => row.cross.title())
+}
+
+test "two letters in either order and either case name a pair, and s sows it" {
+  expect sown("sfcssDE\rs") == ["A×B", "C×F", "C×F", "D×E"]
+  expect screen_after("fcs").contains("Garden: 7 rows left")
+}
+
+test "a pair that's half named, or a plant with itself, isn't sown" {
+  expect sown("cs").is_empty() and sown("ccs").is_empty()
+  expect sown("ccds") == ["C×D"] and sown("c\x1bs") == ["A×B"]
+}
+
+test "a notice lasts until the next key" {
+  expect screen_after("cc").contains("can't pollinate itself")
+  expect not screen_after("ccj").contains("can't pollinate itself")
+}
+
+test "a full garden says so" {
+  expect sown("s".repeat(9)).size == 8
+    and screen_after("s".repeat(9)).contains("The garden is full")
+}
+
+test "Tab and Shift-Tab go around the sown crosses" {
+  expect sown("sscdsefs\t\ts").last() == "C×D"
+  expect sown("sscdsefs\t\x1b[Zs").last() == "E×F"
+  expect sown("\ts") == ["A×B"]
+}
+
+test "a row shows the verdict on its parents' guesses" {
+  expect words_from(screen_after("s"), "│A×B").ends_with("… open")
+  expect words_from(screen_after("s0j0"), "│A×B").ends_with("✗ impossible")
+}
