@@ -4,6 +4,8 @@ import ./games { Game }
 import ./genes { Copies }
 import ./guesses { Gene }
 
+pub type Dialog = open_request | choose | quit
+
 pub data App {
   game: Game,
   // The table's cursor.
@@ -15,6 +17,7 @@ pub data App {
   first_parent: Pot? = none,
   // Why the last key did nothing.
   notice: Text = "",
+  dialog: Dialog? = none,
 }
 
 // A puzzle's number, short enough to pass on to a friend.
@@ -28,8 +31,13 @@ pub fn App.move_cursor(edit self, right: Int, down: Int) {
   @pot = Pot.all[(Int(@pot) + down).floor_mod(Pot.all.size)]
 }
 
-// The cursor stays put, so that one count after another can be tried.
-pub fn App.type_guess(edit self, copies: Copies?) { @game.set_guess(@pot, @gene, copies) }
+// The cursor stays put, so that one count after another can be tried. If the cross on show doesn't
+// involve this plant, one that does takes its place, so that the guess has a visible effect.
+pub fn App.type_guess(edit self, copies: Copies?) {
+  @game.set_guess(@pot, @gene, copies)
+  if @cross.involves(@pot) { return }
+  if @sown_crosses().first_where(cross => cross.involves(@pot)) is some(cross) { @cross = cross }
+}
 
 pub fn App.name_parent(edit self, pot: Pot) {
   first = @first_parent else {
@@ -48,22 +56,31 @@ pub fn App.name_parent(edit self, pot: Pot) {
 // The crosses in the garden, once each, in the order that they were first sown.
 fn App.sown_crosses(self) -> List<Cross> { Set.of(@game.garden.map(row => row.cross)).keys() }
 
-// Looks at the next sown cross if `step` is 1, and the previous one if it's -1.
+// Looks at the next pair if `step` is 1, and the previous one if it's -1. Until the request is
+// open, that's among the ones that were sown.
 pub fn App.step_cross(edit self, step: Int) {
   @first_parent = none
-  listed = @sown_crosses()
+  listed = if @game.stage is :sowing { @sown_crosses() } else { crosses.all }
   if listed.is_empty() { return }
   next = if listed.find(@cross) is some(at) { at + step } else { 0 }
   @cross = listed[next.floor_mod(listed.size)]
 }
 
+// While a new pair is half named, acting on the old one would be a costly surprise.
+fn App.check_pair(edit self) -> Bool {
+  if @first_parent is not none { @notice = "Press the second parent's letter first, or Esc." }
+  @first_parent is none
+}
+
 pub fn App.sow(edit self) {
-  if @first_parent is not none {
-    // Sowing the pair from before would waste a row.
-    @notice = "Press the second parent's letter first, or Esc."
-  } else if @game.can_sow() {
-    @game.sow(@cross)
-  } else {
-    @notice = "The garden is full."
-  }
+  if not @check_pair() { return }
+  if @game.can_sow() { @game.sow(@cross) } else { @notice = "The garden is full." }
+}
+
+pub fn App.ask_to_choose(edit self) {
+  if @check_pair() { @dialog = :choose }
+}
+
+pub fn App.has_work_to_lose(self) -> Bool {
+  @game.stage is not :finished(_) and not @game.garden.is_empty()
 }

@@ -120,6 +120,10 @@ pub fn Game.choose(edit self, cross: Cross) {
 // All that's revealed at the end.
 pub data Outcome { puzzle: Puzzle, choice: Cross, score: Int }
 
+pub fn Outcome.copies(self, pot: Pot, gene: Gene) -> Copies {
+  Guess.exactly(@puzzle.plant(pot)).cell(gene) else panic("an exact guess has no blanks")
+}
+
 pub fn Game.outcome(self) -> Outcome? {
   claim (result is not none) == (@stage is :finished(_))
   claim if result is some(outcome) {

@@ -14,7 +14,7 @@ pub fn show(state: App) {
     for row in garden { sown_row(state, row) }
     for _ in 0..rows_left { line([run("    " + "·".repeat(games.row_size), muted)]) }
     ui.spacer()
-    line([run(next_sowing(state))])
+    line([run(next_step(state))])
   })
 }
 
@@ -27,7 +27,10 @@ fn sown_row(state: App, row: Row) {
   )
 }
 
-fn next_sowing(state: App) -> Text {
-  if state.first_parent is some(pot) { return "{pot.letter}× which? Press another letter." }
-  if state.game.can_sow() { "s sows {games.row_size} seeds of {state.cross.title()}." } else { "" }
+fn next_step(state: App) -> Text {
+  if state.game.can_sow() {
+    "s sows {games.row_size} seeds of {state.cross.title()}."
+  } else {
+    "r opens the request."
+  }
 }

@@ -69,6 +69,8 @@ pub fn Guess.could_bloom_as(self, flower: Flower) -> Bool {
 // The lowest and highest odds that any way of filling in the blanks gives, each in `outcomes`.
 pub data Forecast { low: Int, high: Int, outcomes: Int }
 
+pub fn Forecast.is_exact(self) -> Bool { @low == @high }
+
 pub fn forecast_form(mother: Guess, father: Guess, form: Form) -> Forecast {
   var low = flowers.trait_outcomes, high = 0
   for hers in mother.dose(form.of).fillings() {

@@ -3,6 +3,7 @@
 import extra/term_ui as ui
 import extra/tui { Color, Run, Style }
 import ./flowers { Flower, Form }
+import ./guesses { Forecast }
 import ./verdicts { Verdict }
 
 pub const muted = Style { dim: true }
@@ -17,6 +18,26 @@ pub fn line(take runs: List<Run>) { ui.styled_text(runs, wraps: false) }
 pub fn centered(text: Str, width: Size) -> Text {
   text.pad_start((width + text.char_count()) / 2).pad_end(width)
 }
+
+// A quotient to the nearest tenth. It's only "0" if it's exactly zero, which means "can't happen".
+pub fn tenths(numerator: Int, denominator: Int) -> Text {
+  if numerator == 0 { return "0" }
+  rounded = (20 * numerator + denominator) / (2 * denominator)
+  if rounded == 0 { "<0.1" } else { "{rounded / 10}.{rounded % 10}" }
+}
+
+expect [tenths(0, 1296), tenths(18, 1296), tenths(2, 3), tenths(36, 2)]
+  == ["0", "<0.1", "0.7", "18.0"]
+
+// How many of `total` a forecast expects. A range is rounded outward, so that it hides nothing.
+pub fn share_of(total: Int, forecast: Forecast) -> Text {
+  (low, high) = (forecast.low * total, forecast.high * total)
+  if forecast.is_exact() { return tenths(low, forecast.outcomes) }
+  "{low / forecast.outcomes}-{high.ceil_div(forecast.outcomes)}"
+}
+
+expect share_of(18, Forecast { low: 540, high: 540, outcomes: 1296 }) == "7.5"
+expect share_of(18, Forecast { low: 36, high: 540, outcomes: 1296 }) == "0-8"
 
 // White is the terminal's own text color, so that it shows on a light background too.
 pub table tint(form: Form) -> Color {

@@ -3,6 +3,7 @@ import extra/term_ui as ui
 import extra/tui { Run, Style }
 import ./app { App }
 import ./crosses { Pot }
+import ./genes { Copies }
 import ./guesses { Gene }
 import ./ink { line, muted, run, strong }
 
@@ -11,7 +12,13 @@ const bloom_width = 17
 fn cell_width(gene: Gene) -> Size { max(gene.title.size + 1, 5) }
 
 pub fn guess_table(state: App) {
-  ui.panel("Your table: copies of each gene", width: :fixed(45), () => {
+  title = if state.game.outcome() is none {
+    "Your table: copies of each gene"
+  } else {
+    "The answers (your guess→the truth)"
+  }
+
+  ui.panel(title, width: :fixed(45), () => {
     titles = Gene.all.map(gene => run(ink.centered(gene.title, cell_width(gene)), strong))
     line([run("  blooms".pad_end(2 + bloom_width), muted)] + titles)
     for pot in Pot.all { line(plant_row(state, pot)) }
@@ -21,13 +28,31 @@ pub fn guess_table(state: App) {
 fn plant_row(state: App, pot: Pot) -> List<Run> {
   bloom = state.game.bloom(pot)
   var runs: List<Run> = [run("{pot.letter} ", strong), ink.flower_label(bloom, bloom_width)]
+  if state.game.outcome() is some(outcome) {
+    guess = state.game.guess(pot)
+    return runs
+      + Gene.all.map(gene => answer_cell(gene, guess.cell(gene), outcome.copies(pot, gene)))
+  }
+
   for gene in Gene.all { runs.push(guess_cell(state, pot, gene)) }
   if not state.game.guess(pot).could_bloom_as(bloom) { runs.push(run("≠", ink.warning)) }
   runs
 }
 
+fn cell_text(guess: Copies?) -> Text {
+  if guess is some(copies) { "{copies}" } else { "·" }
+}
+
+fn answer_cell(gene: Gene, guess: Copies?, truth: Copies) -> Run {
+  if guess == truth {
+    return run(ink.centered("{truth}", cell_width(gene)), Style { color: :green })
+  }
+
+  run(ink.centered("{cell_text(guess)}→{truth}", cell_width(gene)), Style { color: :red })
+}
+
 fn guess_cell(state: App, pot: Pot, gene: Gene) -> Run {
-  text = if state.game.guess(pot).cell(gene) is some(copies) { "{copies}" } else { "·" }
+  text = cell_text(state.game.guess(pot).cell(gene))
   has_cursor = state.pot == pot and state.gene == gene
   run(ink.centered(if has_cursor { "[{text}]" } else { text }, cell_width(gene)), Style {
     reverse: has_cursor,

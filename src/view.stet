@@ -1,7 +1,12 @@
 // The layout of the screen, and what each key does.
 import extra/term_ui as ui
+import extra/tui { Run }
 import ./app { App }
+import ./comparison_panel
 import ./crosses { Pot }
+import ./dialogs
+import ./final_panels
+import ./games { Stage }
 import ./garden_panel
 import ./ink { line, muted, run, strong }
 import ./table_panels
@@ -28,12 +33,15 @@ pub fn show(edit state: App) {
         ui.column(width: :fixed(screen_columns), () => board(state))
       })
 
-      table_keys(edit state)
-      cross_keys(edit state)
+      stage_keys(edit state)
     }
   })
 
-  if ui.is_pressed(:char('q')) { ui.quit() }
+  if ui.is_pressed(:char('q')) {
+    if state.has_work_to_lose() { state.dialog = :quit } else { ui.quit() }
+  }
+
+  if state.dialog is some(dialog) { dialogs.show(edit state, dialog) }
 }
 
 fn board(state: App) {
@@ -43,16 +51,82 @@ fn board(state: App) {
     table_panels.field_guide()
   })
 
-  ui.row(height: :fixed(12), () => garden_panel.show(state))
-  line([run(" {state.notice}", ink.warning)])
-  ink.key_line([
-    ("arrows", "move"),
-    ("0-4", "guess"),
-    ("a-f", "pair"),
-    ("s", "sow"),
-    ("Tab", "next"),
-    ("q", "quit"),
-  ])
+  ui.row(height: :fixed(12), () => lower_panels(state))
+  line([run(" "), status(state)])
+  ink.key_line(listed_keys(state.game.stage))
+}
+
+fn lower_panels(state: App) {
+  if state.game.outcome() is some(outcome) {
+    final_panels.true_odds(outcome)
+    final_panels.result(state.game, outcome)
+    return
+  }
+
+  if state.game.request() is some(request) {
+    final_panels.guessed_odds(state, request)
+  } else {
+    garden_panel.show(state)
+  }
+
+  comparison_panel.show(state.game, state.cross)
+}
+
+// The most useful thing to tell the player now.
+fn status(state: App) -> Run {
+  game = state.game
+  if game.stage is :finished(_) {
+    return run("Your score is your pair's true odds, as a share of the best pair's.")
+  }
+
+  if not state.notice.is_empty() { return run(state.notice, ink.warning) }
+  if state.first_parent is some(pot) {
+    return run("Cross {pot.letter} with which plant? Press its letter, or Esc.", strong)
+  }
+
+  bloom = game.bloom(state.pot)
+  if not game.guess(state.pot).could_bloom_as(bloom) {
+    return run(
+      "≠ With these counts, {state.pot.letter} itself wouldn't bloom {ink.flower_name(bloom)}.",
+      ink.warning,
+    )
+  }
+
+  if not game.seedlings(state.cross).is_empty() {
+    return comparison_panel.explanation(game, state.cross)
+  }
+
+  if game.can_sow() {
+    return run("Press two plants' letters to pair them, and s to sow their seeds.")
+  }
+
+  run("{state.cross.title()} wasn't sown, so these numbers rest on your table alone.")
+}
+
+fn listed_keys(stage: Stage) -> List<(Str, Str)> {
+  editing: List<(Str, Str)> = [("←↑↓→", "move"), ("0-4", "guess"), ("a-f", "pair"), ("Tab", "next")]
+  match stage {
+    :sowing => editing + [("s", "sow"), ("r", "request"), ("q", "quit")]
+    :choosing => editing + [("Enter", "choose"), ("q", "quit")]
+    :finished(_) => [("n", "new puzzle"), ("q", "quit")]
+  }
+}
+
+fn stage_keys(edit state: App) {
+  if state.game.stage is not :finished(_) {
+    table_keys(edit state)
+    cross_keys(edit state)
+  }
+
+  match state.game.stage {
+    :sowing => {
+      // This isn't Enter, which a player may press out of habit after typing a guess.
+      if ui.is_pressed(:char('s')) { state.sow() }
+      if ui.is_pressed(:char('r')) { state.dialog = :open_request }
+    }
+    :choosing => if ui.is_pressed(:enter) { state.ask_to_choose() }
+    :finished(_) => if ui.is_pressed(:char('n')) { state = App.new(app.random_number()) }
+  }
 }
 
 fn table_keys(edit state: App) {
@@ -80,7 +154,4 @@ fn cross_keys(edit state: App) {
   if ui.is_pressed(:escape) { state.first_parent = none }
   if ui.is_pressed(:tab) { state.step_cross(1) }
   if ui.is_pressed(:tab, mods: :shift) { state.step_cross(-1) }
-
-  // This isn't Enter, which a player may press out of habit after typing a guess.
-  if ui.is_pressed(:char('s')) { state.sow() }
 }

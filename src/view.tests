@@ -90,3 +90,112 @@ test "a row shows the verdict on its parents' guesses" {
   expect words_from(screen_after("s"), "│A×B").ends_with("… open")
   expect words_from(screen_after("s0j0"), "│A×B").ends_with("✗ impossible")
 }
+
+// A form's row of the comparison, without its bars.
+fn comparison(screen: Str, form: Str) -> Text {
+  below_guide = screen.lines()[10..].join("\n")
+  words_from(below_guide, " {form} ")
+    .words()
+    .filter(word => not word.char_list().any(char => char is '━' | '╺' | '╸' | '·'))
+    .join(" ")
+}
+
+// In puzzle 1, these sow A×B and guess 3 2 1 1 for A and 2 2 2 3 for B.
+const sow_and_guess = "s3l2l1l1jl2l2l2l3"
+
+test "a guess shows the expected seedlings beside the observed ones" {
+  expect comparison(screen_after("s"), "crimson") == "14 0-18"
+
+  // Of 18, a half are crimson, 3 in 8 orange and 1 in 8 pink. A twelfth are pompons.
+  screen = screen_after(sow_and_guess)
+  expect ["white", "pink", "orange", "crimson", "pompon"].map(form => comparison(screen, form))
+    == ["0 0", "0 2.3", "4 6.8", "14 9.0", "4 1.5"]
+}
+
+test "a pair that isn't sown shows what one row would give" {
+  expect comparison(screen_after("4j4"), "crimson") == "- 18.0"
+}
+
+test "sowing a cross again adds to both columns" {
+  expect comparison(screen_after(sow_and_guess + "s"), "pink").ends_with(" 4.5")
+}
+
+test "an impossible guess and an unlikely one are told apart, with the reason" {
+  impossible = screen_after(sow_and_guess + "h0")
+  expect comparison(impossible, "pompon") == "4 0 ✗"
+  expect impossible.contains("Impossible: these counts give no pompon seedlings, and A×B has 4.")
+
+  // With one Red in B, only a quarter should be crimson.
+  unlikely = screen_after(sow_and_guess + "l1")
+  expect comparison(unlikely, "crimson") == "14 4.5 ?"
+  expect unlikely.contains("Unlikely, but possible: 4 orange in 18")
+  expect unlikely.contains("? unlikely") and not unlikely.lower_ascii().contains("impossible")
+}
+
+test "contradicting a parent's own flower doesn't make a guess impossible" {
+  screen = screen_after("s2")
+  expect screen.contains("A itself wouldn't bloom crimson flat")
+    and not screen.contains("impossible")
+}
+
+test "typing a guess turns to a cross that it bears on" {
+  expect screen_after("cdsefsjj0").contains("C×D: 18 seedlings")
+}
+
+test "the request is opened only after y, and then nothing more is sown" {
+  expect not screen_after(each("", "r", "rn", "r\x1b")).contains("Wanted")
+  expect screen_after("ry").contains("Wanted: ❉ pink ruffled")
+  expect sown("srnsrys").size == 2
+}
+
+test "each pair's odds of the request come from the table" {
+  // Pink is 1 in 8 and ruffled 11 in 24. The true odds are 0.
+  screen = screen_after(sow_and_guess + "ry")
+  expect words_from(screen, "│ A×B") == "5.7% ✓ B×F 0-35%"
+  expect words_from(screen_after("ry"), "│ A×B") == "0-100% B×F 0-100%"
+}
+
+test "the end shows the score, the true odds and the answers" {
+  screen = screen_after("4l1ryad\ry")
+  expect screen.contains("Score: 50 of 100") and screen.contains("Your odds: 25.0%")
+  expect screen.contains("Best odds: 50.0%") and screen.contains("Counts right: 1 of 24")
+  expect words_from(screen, "│A") == "✿ crimson flat 4 1→3 ·→2 ·→1"
+  expect words_from(screen, "│ B×C") == "0% D×F 50.0% ★"
+  expect screen_after("ryfd\ry").contains("Score: 100 of 100")
+}
+
+test "nothing is chosen without a y, or while a pair is half named" {
+  expect not screen_after(each("\ry", "ry\r", "ry\rn", "ryd\ry")).contains("Score")
+}
+
+test "n starts a new puzzle, but only at the end" {
+  expect sown("sn").size == 1 and sown("sryn").size == 1
+  expect screen_after("s4ry\ryn").contains("Garden: 8 rows left")
+}
+
+test "quitting asks first if there are seedlings to lose" {
+  (keys, quits) = each(("q", true), ("sq", false), ("sqn", false), ("sqy", true), ("sry\ryq", true))
+  var state = App.new(1), session = ui.Session.new((80, 24))
+  session.send_keys(keys)
+  _ = session.render((edit provider) => with ui.View = edit provider { show(edit state) })
+  expect session.has_quit() == quits
+}
+
+test "whatever is pressed, the request and the answers wait for their stage" (
+  number: u8,
+  choices: List<u8>,
+) {
+  var state = App.new(number), session = ui.Session.new((80, 24))
+  _ = session.render((edit provider) => with ui.View = edit provider { show(edit state) })
+  for choice in choices.first_items(40) {
+    events = session.active_events()
+    session.send_event(events[choice % events.size])
+    screen =
+      session.render((edit provider) => with ui.View = edit provider { show(edit state) }).text()
+    if session.has_quit() { return }
+    if state.game.stage is :sowing { expect not screen.contains("Wanted") }
+    if state.game.stage is not :finished(_) {
+      expect not screen.contains("★") and not screen.contains("truth")
+    }
+  }
+}
