@@ -8,6 +8,7 @@ import ./games { Game, Outcome }
 import ./garden_panel
 import ./guesses { Forecast }
 import ./ink { line, muted, run, strong }
+import ./portraits
 import ./puzzles
 
 // The 15 pairs are listed in two columns of this height.
@@ -68,7 +69,7 @@ table praise(score: Int) -> Str {
   75..=99 => "A blue ribbon."
   40..=74 => "A fair try."
   1..=39  => "A long shot."
-  else    => "Better luck next year."
+  else    => "Maybe next year."
 }
 
 pub fn result(game: Game, outcome: Outcome) {
@@ -78,16 +79,18 @@ pub fn result(game: Game, outcome: Outcome) {
     guesses.Gene.all.count(gene => game.guess(pot).cell(gene) == outcome.copies(pot, gene))
   })
 
-  ui.panel("Result", width: :fill, padding: (1, 1), () => {
-    line([run("Score: {outcome.score} of {games.full_marks}", strong)])
-    line([run(praise(outcome.score))])
-    ui.spacer()
-    line([run("Your odds: ", muted), run(percent(odds))])
-    line([run("Best odds: ", muted), run(percent(puzzle.best_odds))])
-    ui.spacer()
-    line([
-      run("Counts right: ", muted),
-      run("{right} of {crosses.Pot.all.size * guesses.Gene.all.size}"),
-    ])
-  })
+  cells = crosses.Pot.all.size * guesses.Gene.all.size
+
+  ui.panel("Result", width: :fill, () => ui.row(gap: 1, padding: (1, 0), () => {
+    portraits.show(puzzle.request)
+    ui.column(padding: (0, 1), () => {
+      line([run("Score: {outcome.score} of {games.full_marks}", strong)])
+      line([run(praise(outcome.score))])
+      line([])
+      line([run("Your odds: ", muted), run(percent(odds))])
+      line([run("Best odds: ", muted), run(percent(puzzle.best_odds))])
+      line([])
+      line([run("Table: ", muted), run("{right} of {cells}")])
+    })
+  }))
 }

@@ -142,39 +142,46 @@ test "typing a guess turns to a cross that it bears on" {
   expect screen_after("cdsefsjj0").contains("C×D: 18 seedlings")
 }
 
+// These open the request, confirm that, and close its note.
+const open_request = "ry\r"
+
 test "the request is opened only after y, and then nothing more is sown" {
   expect not screen_after(each("", "r", "rn", "r\x1b")).contains("Wanted")
-  expect screen_after("ry").contains("Wanted: ❉ pink ruffled")
-  expect sown("srnsrys").size == 2
+  expect screen_after(open_request).contains("Wanted: ❉ pink ruffled")
+  expect screen_after("ry").contains("A note from next door")
+  expect sown("srns{open_request}s").size == 2
 }
 
 test "each pair's odds of the request come from the table" {
   // Pink is 1 in 8 and ruffled 11 in 24. The true odds are 0.
-  screen = screen_after(sow_and_guess + "ry")
+  screen = screen_after(sow_and_guess + open_request)
   expect words_from(screen, "│ A×B") == "5.7% ✓ B×F 0-35%"
-  expect words_from(screen_after("ry"), "│ A×B") == "0-100% B×F 0-100%"
+  expect words_from(screen_after(open_request), "│ A×B") == "0-100% B×F 0-100%"
 }
 
 test "the end shows the score, the true odds and the answers" {
-  screen = screen_after("4l1ryad\ry")
+  screen = screen_after("4l1{open_request}ad\ry")
   expect screen.contains("Score: 50 of 100") and screen.contains("Your odds: 25.0%")
-  expect screen.contains("Best odds: 50.0%") and screen.contains("Counts right: 1 of 24")
+  expect screen.contains("Best odds: 50.0%") and screen.contains("Table: 1 of 24")
   expect words_from(screen, "│A") == "✿ crimson flat 4 1→3 ·→2 ·→1"
   expect words_from(screen, "│ B×C") == "0% D×F 50.0% ★"
-  expect screen_after("ryfd\ry").contains("Score: 100 of 100")
+  expect screen_after("{open_request}fd\ry").contains("Score: 100 of 100")
 }
 
 test "nothing is chosen without a y, or while a pair is half named" {
-  expect not screen_after(each("\ry", "ry\r", "ry\rn", "ryd\ry")).contains("Score")
+  expect not screen_after(
+    each("\ry", "{open_request}\r", "{open_request}\rn", "{open_request}d\ry")
+  ).contains("Score")
 }
 
 test "n starts a new puzzle, but only at the end" {
-  expect sown("sn").size == 1 and sown("sryn").size == 1
-  expect screen_after("s4ry\ryn").contains("Garden: 8 rows left")
+  expect sown("sn").size == 1 and sown("s{open_request}n").size == 1
+  expect screen_after("s4{open_request}\ryn").contains("Garden: 8 rows left")
 }
 
 test "quitting asks first if there are seedlings to lose" {
-  (keys, quits) = each(("q", true), ("sq", false), ("sqn", false), ("sqy", true), ("sry\ryq", true))
+  (keys, quits) =
+    each(("q", true), ("sq", false), ("sqn", false), ("sqy", true), ("s{open_request}\ryq", true))
   var state = App.new(1), session = ui.Session.new((80, 24))
   session.send_keys(keys)
   _ = session.render((edit provider) => with ui.View = edit provider { show(edit state) })
