@@ -4,7 +4,7 @@ import ./games { Game }
 import ./genes { Copies }
 import ./guesses { Gene }
 
-pub type Dialog = open_request | request | choose | quit
+pub type Dialog = help | open_request | request | choose | quit
 
 pub data App {
   game: Game,

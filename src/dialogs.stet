@@ -4,9 +4,13 @@ import ./app { App, Dialog }
 import ./games
 import ./ink
 import ./portraits
+import ./verdicts { Verdict }
+
+const help_indent = 14
 
 pub fn show(edit state: App, dialog: Dialog) {
   match dialog {
+    :help => help(edit state)
     :open_request => {
       rows_left = games.garden_rows - state.game.garden.size
       unused = if rows_left > 0 {
@@ -38,6 +42,48 @@ pub fn show(edit state: App, dialog: Dialog) {
   }
 }
 
+table meaning(verdict: Verdict) -> Str {
+  :fits       => "These counts explain the seedlings. Others may too."
+  :open       => "The blanks can still be filled in so that it fits."
+  :unlikely   => "It could have happened, but only by rare luck."
+  :impossible => "These counts couldn't give a seedling that you grew."
+}
+
+fn help(edit state: App) {
+  ui.dialog("help", "What the Seedlings Reveal", width: :fixed(76), gap: 1, () => {
+    ui.text(
+      "You've inherited six unlabeled dahlias, A to F. Each has 0 to 4 copies of four genes. "
+        + "A plant has four slots for a gene, and a seedling gets two of each parent's, at random. "
+        + "So a parent with 1 copy passes on 0 or 1, one with 2 passes 0, 1 or 2, and one with 3 passes 1 or 2."
+    )
+    ui.column(() => {
+      step("1. Sow", "Press two letters, then s. There's room for {games.garden_rows} rows.")
+      step("2. Guess", "Move with the arrows, and type 0 to 4. Space clears.")
+      step("3. Compare", "Tab goes through your crosses. Look for a mirror image.")
+      step("4. Choose", "Press r to stop sowing and see which flower is wanted,")
+      step("", "then pick its parents. You're scored on their true odds.")
+    })
+
+    ui.column(() => {
+      for verdict in Verdict.all {
+        label = "{ink.verdict_symbol(verdict)} {verdict.name}".pad_end(help_indent)
+        ink.line([ink.run(label, ink.verdict_style(verdict)), ink.run(meaning(verdict))])
+      }
+
+      ink.line([
+        ink.run("≠".pad_end(help_indent), ink.warning),
+        ink.run("The plant itself would bloom differently."),
+      ])
+    })
+
+    close_keys(edit state)
+  })
+}
+
+fn step(name: Str, detail: Str) {
+  ink.line([ink.run(name.pad_end(help_indent), ink.strong), ink.run(detail)])
+}
+
 fn request(edit state: App) {
   flower = state.game.request() else panic("this dialog follows the opening of the request")
   ui.dialog("request", "A note from next door", width: :fixed(64), () => {
@@ -58,7 +104,14 @@ fn close_keys(edit state: App) {
     state.dialog = none
   }
 
+  quit_key(edit state)
   ui.key_help()
+}
+
+pub fn quit_key(edit state: App) {
+  if ui.is_pressed(:char('q')) {
+    if state.has_work_to_lose() { state.dialog = :quit } else { ui.quit() }
+  }
 }
 
 // Asks a question, and returns true when it's answered with y. Any answer closes it.

@@ -37,6 +37,7 @@ fn run_on_screen(edit state: App) -> ui.Ending {
 fn main() -> u8 {
   options = cli.read<Options>("seedlings") catch e { return cli.report(e) }
   var state = App.new(options.puzzle else app.random_number())
+  state.dialog = :help
   ending = run_on_screen(edit state) catch e {
     return io.report(1, "seedlings: can't use the terminal: {e}")
   }

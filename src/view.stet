@@ -28,20 +28,19 @@ pub fn show(edit state: App) {
       ui.text(
         "Please enlarge the terminal to {screen_columns} by {screen_rows}, or press q to quit."
       )
+      if state.dialog == :quit { dialogs.show(edit state, :quit) }
     } else {
       ui.column(padding: ((columns - screen_columns) / 2, (rows - screen_rows) / 2), () => {
         ui.column(width: :fixed(screen_columns), () => board(state))
       })
 
       stage_keys(edit state)
+      if ui.is_pressed(:char('?')) { state.dialog = :help }
+      if state.dialog is some(dialog) { dialogs.show(edit state, dialog) }
     }
   })
 
-  if ui.is_pressed(:char('q')) {
-    if state.has_work_to_lose() { state.dialog = :quit } else { ui.quit() }
-  }
-
-  if state.dialog is some(dialog) { dialogs.show(edit state, dialog) }
+  dialogs.quit_key(edit state)
 }
 
 fn board(state: App) {
@@ -53,7 +52,7 @@ fn board(state: App) {
 
   ui.row(height: :fixed(12), () => lower_panels(state))
   line([run(" "), status(state)])
-  ink.key_line(listed_keys(state.game.stage))
+  ink.key_line(listed_keys(state.game.stage) + [("?", "help"), ("q", "quit")])
 }
 
 fn lower_panels(state: App) {
@@ -106,9 +105,9 @@ fn status(state: App) -> Run {
 fn listed_keys(stage: Stage) -> List<(Str, Str)> {
   editing: List<(Str, Str)> = [("←↑↓→", "move"), ("0-4", "guess"), ("a-f", "pair"), ("Tab", "next")]
   match stage {
-    :sowing => editing + [("s", "sow"), ("r", "request"), ("q", "quit")]
-    :choosing => editing + [("Enter", "choose"), ("q", "quit")]
-    :finished(_) => [("n", "new puzzle"), ("q", "quit")]
+    :sowing => editing + [("s", "sow"), ("r", "request")]
+    :choosing => editing + [("Enter", "choose")]
+    :finished(_) => [("n", "new puzzle")]
   }
 }
 

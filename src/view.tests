@@ -206,3 +206,16 @@ test "whatever is pressed, the request and the answers wait for their stage" (
     }
   }
 }
+
+test "? opens the help, which takes the keys until it's closed" {
+  expect screen_after("?").contains("✗ impossible") and screen_after("?").contains("go on")
+  expect sown("?s").is_empty() and sown("?\rs").size == 1
+}
+
+test "q works on a small terminal, whatever box was open" {
+  var state = App.new(1)
+  _ = type_keys(edit state, "sr")
+  expect type_keys(edit state, "y", (60, 20)).contains("Please enlarge")
+  expect state.game.stage == :sowing
+  expect type_keys(edit state, "q", (60, 20)).contains("Quit?")
+}

@@ -1,6 +1,4 @@
 // Types into the built program, PROGRAM, on a terminal of its own, and checks what it draws.
-//
-// Keep this to starting, a key or two and quitting. Test whole screens with a ui.Session.
 import exec
 import net
 import settings
@@ -28,9 +26,21 @@ fn main() {
   :started(child) = exec.start(program, options) else panic("it didn't start")
   terminal = Exec.stream(child, :input) else panic("it has no terminal")
   var screen = tui.Pane.new(80, 24, 0)
-  wait_for(terminal, edit screen, "[·]")
-  terminal.add("2".bytes)
-  wait_for(terminal, edit screen, "[2]")
+  wait_for(terminal, edit screen, "You've inherited")
+
+  // One whole game, with the most seedlings that a cross can have.
+  steps = [
+    ("\r", "[·]"),
+    ("ssssssss", "A×B: 144 seedlings"),
+    ("2", "[2]"),
+    ("ry", "A note from next door"),
+    ("\r\ry", "Score:"),
+  ]
+  for (keys, text) in steps {
+    terminal.add(keys.bytes)
+    wait_for(terminal, edit screen, text)
+  }
+
   terminal.add("q".bytes)
 
   // Read to the end, since it can't end while the terminal's buffer is full.
