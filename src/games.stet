@@ -87,10 +87,18 @@ pub fn Game.seedlings(self, cross: Cross) -> List<Flower> {
   @garden.filter(row => row.cross == cross).flat_map(row => row.seedlings)
 }
 
-// Each cell of this plant's row of the table is either blank or right.
+// Each cell of this plant's row of the table is either blank or right. This doesn't use `allows`,
+// which the verdict is worked out with.
 spec fn Game.has_no_mistake(self, pot: Pot) -> Bool {
-  @guess(pot).color.allows(@puzzle.plant(pot).color)
-    and @guess(pot).shape.allows(@puzzle.plant(pot).shape)
+  (guess, plant) = (@guess(pot), @puzzle.plant(pot))
+  is_blank_or(guess.cell(:red), plant.color.upper)
+    and is_blank_or(guess.cell(:yellow), plant.color.lower)
+    and is_blank_or(guess.cell(:ball), plant.shape.upper)
+    and is_blank_or(guess.cell(:curl), plant.shape.lower)
+}
+
+spec fn is_blank_or(cell: Copies?, truth: Copies) -> Bool {
+  if cell is some(copies) { copies == truth } else { true }
 }
 
 pub fn Game.verdict(self, cross: Cross) -> Verdict {

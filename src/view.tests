@@ -1,4 +1,5 @@
 // A Session runs the view with no terminal.
+import ./flowers
 
 const up = "\x1b[A"
 const down = "\x1b[B"
@@ -218,4 +219,25 @@ test "q works on a small terminal, whatever box was open" {
   expect type_keys(edit state, "y", (60, 20)).contains("Please enlarge")
   expect state.game.stage == :sowing
   expect type_keys(edit state, "q", (60, 20)).contains("Quit?")
+}
+
+test "the field guide gives the rules that the seedlings follow" {
+  screen = screen_after("")
+  expect words_from(screen, "│         Yellow") == "0-1 Yellow 2-4"
+  expect words_from(screen, "│    Curl") == "0-1 2 3-4"
+
+  // Each row's first and last count of the upper gene, with the columns' counts of the lower one.
+  (heading, of, uppers) = each(
+    ("Red 0 ", flowers.Trait.color, [0, 0]),
+    ("Red 1-2", :color, [1, 2]),
+    ("Red 3-4", :color, [3, 4]),
+    ("Ball 0-2", :shape, [0, 2]),
+    ("Ball 3-4", :shape, [3, 4]),
+  )
+  for upper in uppers {
+    var forms = List.filled_by(5, lower => flowers.form_of(of, upper, lower))
+    forms.dedup()
+    listed = forms.map(form => ink.form_label(form, 0).text).join(" ")
+    expect words_from(screen, heading).cut(',').0 == listed
+  }
 }
