@@ -3,7 +3,7 @@
 ## Open questions
 - **Does a parent's own flower count as evidence?** The spec says that a guess is impossible only if
   it couldn't produce an observed *seedling*. The six parents' flowers are shown, as a first clue. A
-  guess that contradicts one is labeled "wrong bloom", and that never makes it impossible.
+  guess that contradicts one gets a mark of its own, ≠, and that never makes it impossible.
 - **When is the requested flower named?** The spec doesn't say. It stays sealed until the player
   stops sowing. Otherwise they could count matching seedlings and ignore the table.
 
@@ -18,3 +18,23 @@
    full marks, and some pair can always give the requested flower.
 6. I never get more garden than there is, and what I've grown never changes.
 7. The hidden counts stay hidden until I've chosen, and they never change during a game.
+
+## Other rules
+- A plant can't be crossed with itself, and A×B is the same cross as B×A. Rows of one cross are pooled.
+- The four genes are inherited independently of one another.
+- A guess is unlikely if, for some color or shape, a count as high as the observed one, or as low,
+  would come up less than once in 200 tries. A right guess is occasionally unlikely.
+- Blanks get the benefit of the doubt. A cross is judged by the best way to fill them in, and is
+  "open" if one would fit. Each cross is judged alone, so two may rely on different fillings.
+- Expected counts are a range while they depend on a blank. A count or a percentage is shown as 0
+  only if it can't happen, and otherwise as at least "<0.1".
+- Typing a guess turns to a sown cross of that plant, unless the pair on show includes it.
+- In every puzzle, one or two plants are crimson and one or two are pompons, and the six show at least
+  three colors and three shapes. Only one table agrees with their flowers and the true odds of all 15
+  crosses, though eight rows may not be enough to find it.
+- No parent already has the requested flower. The best pair gives it at least 15% of the time, and at
+  most three pairs have more than half of those odds.
+- The table can be changed until the final choice, and doesn't count toward the score.
+- Opening the request, the final choice, and quitting a game that has seedlings all ask first.
+- Nothing is saved. The same puzzle number and the same sowings, in order, give the same seedlings.
+- On a terminal that's smaller than 80 by 24, the game waits, and can only be quit.
