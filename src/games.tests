@@ -1,4 +1,3 @@
-import arrays
 import ./flowers { Dose }
 
 const a_b = Cross { mother: :a, father: :b }
@@ -8,8 +7,9 @@ const b_c = Cross { mother: :b, father: :c }
 // A seedling of A×B is pink 1 time in 2, and one of A×C or B×C is pink 5 times in 6.
 fn pink_game() -> Game {
   plain = Dose { upper: 0, lower: 0 }
-  reds: [Copies; 6] = [1, 0, 2, 0, 0, 0]
-  plants = arrays.map(reds, red => Plant { color: Dose { upper: red, lower: 0 }, shape: plain })
+  var plants = [Plant { color: plain, shape: plain }; 6]
+  plants[0].color.upper = 1
+  plants[2].color.upper = 2
   puzzle = Puzzle.of(plants, Flower { color: :pink, shape: :flat }) else panic("A×B can be pink")
   Game { puzzle, rng: random.new(1), number: 1 }
 }

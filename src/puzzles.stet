@@ -1,5 +1,4 @@
 // Deals six plants that can be told apart, and a request that's worth thinking about.
-import arrays
 import random { Rng }
 import ./crosses { Cross, Pot }
 import ./flowers { Dose, Flower, Plant, Trait }
@@ -86,7 +85,10 @@ pub fn deal(edit rng: Rng) -> Puzzle {
   loop {
     colors = deal_doses(:color, edit rng)
     shapes = deal_doses(:shape, edit rng)
-    plants: [Plant; 6] = arrays.filled_by(pot => Plant { color: colors[pot], shape: shapes[pot] })
+    var plants = [Plant { color: colors[0], shape: shapes[0] }; 6]
+    for pot in 1..plants.size {
+      plants[pot] = Plant { color: colors[pot], shape: shapes[pot] }
+    }
 
     requests = Trait.color.forms()
       .flat_map(color => Trait.shape.forms().map(shape => Flower { color, shape }))
