@@ -116,4 +116,24 @@ pub proof fn the_truth_is_never_impossible(
   require every flower in seen { flowers.is_child(mother, father, flower) }
 
   claim judge(mother_guess, father_guess, seen) != :impossible
+
+  // The true counts are themselves a filling that explains every seedling.
+  truth_is_possible(mother, father, mother_guess.color, father_guess.color, :color, seen)
+  truth_is_possible(mother, father, mother_guess.shape, father_guess.shape, :shape, seen)
+}
+
+proof fn truth_is_possible(
+  mother: Plant,
+  father: Plant,
+  hers: DoseGuess,
+  his: DoseGuess,
+  of: Trait,
+  seen: [Flower],
+) {
+  require hers.allows(mother.dose(of)), his.allows(father.dose(of))
+  require every flower in seen { flowers.is_child(mother, father, flower) }
+
+  claim is_possible(hers, his, of.forms(), seen)
+
+  prove explains(mother.dose(of), father.dose(of), of.forms(), seen)
 }
