@@ -28,6 +28,8 @@ pub fn DoseGuess.fillings(self) -> List<Dose> {
 
 pub fn DoseGuess.is_complete(self) -> Bool { @upper is not none and @lower is not none }
 
+pub spec fn DoseGuess.has_blank(self) -> Bool { @upper is none or @lower is none }
+
 // The guess that has every one of this plant's counts.
 pub fn Guess.exactly(plant: Plant) -> Guess {
   Guess {

@@ -1,5 +1,6 @@
 // A slow model of breeding, for the tests. It lays out each parent's four slots and tries every
 // draw, and it shares no logic with the program.
+import big { Integer }
 import ./flowers { Dose, Form }
 
 // The working copies in each way of taking two of a parent's four slots.
@@ -37,4 +38,26 @@ pub fn seedlings_with(mother: Dose, father: Dose, form: Form) -> Int {
   children(mother.upper, father.upper).sum(upper => {
     lowers.count(lower => color(upper, lower) == form or shape(upper, lower) == form)
   })
+}
+
+// For each count from 0 to `total`, whether one so high or so low comes up less than once in 200
+// tries, if `odds` seedlings in 1,296 have the form. This counts whole outcomes, with no floats.
+pub fn rare_counts(total: Size, odds: Int) -> List<Bool> {
+  // Each further seedling either has the form or doesn't, as in Pascal's triangle.
+  var ways: List<Integer> = [Integer.from_int(1)]
+  for _ in 0..total {
+    var next = ways.map(way => way.mul_int(1296 - odds)) + [Integer.from_int(0)]
+    for count, way in ways { next[count + 1] = next[count + 1].add(way.mul_int(odds)) }
+    ways = next
+  }
+
+  all = Integer.from_int(1296).pow(total)
+  var rare = List<Bool>(), fewer = Integer.from_int(0)
+  for way in ways {
+    tails = [fewer.add(way), all.sub(fewer)]
+    rare.push(tails.any(tail => tail.mul_int(200).compare(all) < 0))
+    fewer = fewer.add(way)
+  }
+
+  rare
 }

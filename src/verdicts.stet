@@ -34,14 +34,37 @@ spec fn explains(mother: Dose, father: Dose, forms: [Form], seen: [Flower]) -> B
   }
 }
 
+// Whether the guesses have a filling that could have produced those seedlings without rare luck.
+pub spec fn is_plausible(
+  mother: DoseGuess,
+  father: DoseGuess,
+  forms: [Form],
+  seen: [Flower],
+) -> Bool {
+  any hers: Dose {
+    any his: Dose {
+      mother.allows(hers) and father.allows(his) and explains_without_luck(hers, his, forms, seen)
+    }
+  }
+}
+
+spec fn explains_without_luck(mother: Dose, father: Dose, forms: [Form], seen: [Flower]) -> Bool {
+  explains(mother, father, forms, seen) and every form in forms {
+    spec count = seen.count(flower => flower.shows(form))
+    not is_rare(count, seen.size, flowers.form_odds(mother, father, form))
+  }
+}
+
 // The chance that exactly `count` of `total` seedlings have a form whose chance is `chance`.
-fn binomial(count: Int, total: Int, chance: F64) -> F64 {
+fn binomial(count: Size, total: Size, chance: F64) -> F64 {
   var choices = 1.0
   for taken in 0..count { choices *= F64(total - taken) / F64(taken + 1) }
   choices * chance.powi(count) * (1.0 - chance).powi(total - count)
 }
 
-fn is_rare(count: Int, total: Int, odds: Int) -> Bool {
+fn is_rare(count: Size, total: Size, odds: Int) -> Bool {
+  claim never panics
+
   chance = F64(odds) / F64(flowers.trait_outcomes)
   var fewer = 0.0
   for lower in 0..count { fewer += binomial(lower, total, chance) }
@@ -70,6 +93,12 @@ fn needs_luck(mother: Dose, father: Dose, forms: [Form], seen: [Flower]) -> Bool
   })
 }
 
+fn could_fit(mother: Dose, father: Dose, forms: [Form], seen: [Flower]) -> Bool {
+  claim result == explains_without_luck(mother, father, forms, seen)
+
+  could_produce(mother, father, forms, seen) and not needs_luck(mother, father, forms, seen)
+}
+
 fn any_filling(mother: DoseGuess, father: DoseGuess, holds: fn(Dose, Dose) -> Bool) -> Bool {
   fathers = father.fillings()
   mother.fillings().any(hers => fathers.any(his => holds(hers, his)))
@@ -78,16 +107,20 @@ fn any_filling(mother: DoseGuess, father: DoseGuess, holds: fn(Dose, Dose) -> Bo
 // Judges some of one trait's forms together, by the best way to fill in the blanks.
 pub fn judge_forms(mother: DoseGuess, father: DoseGuess, forms: [Form], seen: [Flower]) -> Verdict {
   claim (result != :impossible) == is_possible(mother, father, forms, seen)
+  claim (result is :fits | :open) == is_plausible(mother, father, forms, seen)
+
+  // A guess only fits once neither parent has a blank.
+  claim if result is :fits | :open {
+    (result == :open) == (mother.has_blank() or father.has_blank())
+  }
 
   if not any_filling(mother, father, (hers, his) => could_produce(hers, his, forms, seen)) {
     return :impossible
   }
 
-  can_fit = any_filling(mother, father, (hers, his) => {
-    could_produce(hers, his, forms, seen) and not needs_luck(hers, his, forms, seen)
-  })
-
-  if not can_fit { return :unlikely }
+  if not any_filling(mother, father, (hers, his) => could_fit(hers, his, forms, seen)) {
+    return :unlikely
+  }
 
   if mother.is_complete() and father.is_complete() { :fits } else { :open }
 }
@@ -97,6 +130,13 @@ pub fn judge(mother: Guess, father: Guess, seen: [Flower]) -> Verdict {
   claim (result != :impossible)
     == (is_possible(mother.color, father.color, Trait.color.forms(), seen)
       and is_possible(mother.shape, father.shape, Trait.shape.forms(), seen))
+  claim (result is :fits | :open)
+    == (is_plausible(mother.color, father.color, Trait.color.forms(), seen)
+      and is_plausible(mother.shape, father.shape, Trait.shape.forms(), seen))
+  claim if result is :fits | :open {
+    (result == :open)
+      == [mother.color, father.color, mother.shape, father.shape].any(dose => dose.has_blank())
+  }
 
   color = judge_forms(mother.color, father.color, Trait.color.forms(), seen)
   shape = judge_forms(mother.shape, father.shape, Trait.shape.forms(), seen)

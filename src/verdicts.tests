@@ -35,6 +35,38 @@ test "too many and too few are both unlikely" {
   expect not is_rare(0, 18, 0) and not is_rare(18, 18, 1296) and not is_rare(0, 0, 648)
 }
 
+test "every count that a garden can show is rare just if exact arithmetic says so" {
+  set_time_limit(120s)
+  total = 18 * each(0..=8)
+  var all_odds = Set<Int>()
+  for mother in flowers.all_doses {
+    for father in flowers.all_doses {
+      all_odds.extend(Form.all.map(form => flowers.form_odds(mother, father, form)))
+    }
+  }
+
+  for odds in all_odds {
+    expect List.filled_by(total + 1, count => is_rare(count, total, odds))
+      == model.rare_counts(total, odds)
+  }
+}
+
+test "a later row can make a guess unlikely, or make up for an unlucky one" {
+  // Half should be pink.
+  (mother, father) = (guess(1, 0), guess(0, 0))
+  even_row = seedlings(:white, 9) + seedlings(:pink, 9)
+  expect judge(mother, father, even_row) == :fits
+  expect judge(mother, father, even_row + seedlings(:white, 18)) == :unlikely
+  expect judge(mother, father, seedlings(:pink, 18)) == :unlikely
+  expect judge(mother, father, seedlings(:pink, 18) + seedlings(:white, 18)) == :fits
+}
+
+test "one blank in either parent leaves a cross open" {
+  var parents = [guess(0, 0), guess(0, 0)]
+  parents[each(0, 1)].set(each(guesses.Gene.all), none)
+  expect judge(parents[0], parents[1], seedlings(:white, 18)) == :open
+}
+
 test "blanks get the benefit of the doubt" {
   expect judge(Guess {}, Guess {}, seedlings(:crimson, 18)) == :open
   expect judge(guess(1, none), Guess {}, seedlings(:crimson, 18)) == :unlikely
