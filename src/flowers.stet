@@ -30,7 +30,7 @@ pub const all_doses = List.filled_by(25, index => Dose { upper: index / 5, lower
 pub data Plant { color: Dose, shape: Dose }
 
 // What can be seen of a plant.
-pub data Flower { color: Form, shape: Form }
+pub data Flower { color: Form, shape: Form } where color.of == :color and shape.of == :shape
 
 pub table form_of(of: Trait, upper: Copies, lower: Copies) -> Form {
   :color | 0     | 0..=1 => :white
@@ -79,9 +79,7 @@ pub spec fn can_produce(mother: Dose, father: Dose, form: Form) -> Bool {
 
 // Whether some seedling of these parents has this flower.
 pub spec fn is_child(mother: Plant, father: Plant, flower: Flower) -> Bool {
-  flower.color.of == :color
-    and can_produce(mother.color, father.color, flower.color)
-    and flower.shape.of == :shape
+  can_produce(mother.color, father.color, flower.color)
     and can_produce(mother.shape, father.shape, flower.shape)
 }
 

@@ -24,6 +24,20 @@ test "a masked gene can stay blank" {
     == Forecast { low: 972, high: 972, outcomes: 1296 }
 }
 
+test "a flower's range runs from the worst filling of both traits to the best" {
+  // 5 seedlings in 12 are pink. With no Curl, from a half to all of them are flat, since two Balls
+  // from the mother and one from the father make a pompon.
+  mother = Guess { color: DoseGuess { upper: 1, lower: 0 }, shape: DoseGuess { lower: 0 } }
+  father = Guess {
+    color: DoseGuess { upper: 0, lower: 2 },
+    shape: DoseGuess { upper: 1, lower: 0 },
+  }
+
+  flower = Flower { color: :pink, shape: :flat }
+  expect forecast_flower(mother, father, flower)
+    == Forecast { low: 540 * 648, high: 540 * 1296, outcomes: 1296 * 1296 }
+}
+
 test "a right guess forecasts the true odds" (mother: Plant, father: Plant, child: Plant) {
   odds = flowers.flower_odds(mother, father, child.flower())
   expect forecast_flower(Guess.exactly(mother), Guess.exactly(father), child.flower())
