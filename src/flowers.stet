@@ -19,7 +19,11 @@ pub table Form | of: Trait {
   pompon       | :shape
 }
 
-pub fn Trait.forms(self) -> List<Form> { Form.all.filter(form => form.of == self) }
+pub fn Trait.forms(self) -> List<Form> {
+  claim every form: Form { result.has(form) == (form.of == self) }
+
+  Form.all.filter(form => form.of == self)
+}
 
 // A plant's copies of one trait's two genes. With three or more copies, the `upper` gene masks the
 // `lower` one. They're Red and Yellow for color, and Ball and Curl for shape.
@@ -64,7 +68,11 @@ pub fn Flower.form(self, of: Trait) -> Form {
   }
 }
 
-pub fn Flower.shows(self, form: Form) -> Bool { @form(form.of) == form }
+pub fn Flower.shows(self, form: Form) -> Bool {
+  claim result == (form == @color or form == @shape)
+
+  @form(form.of) == form
+}
 
 // Whether some seedling of these parents has this form.
 pub spec fn can_produce(mother: Dose, father: Dose, form: Form) -> Bool {

@@ -4,7 +4,7 @@ import random { Rng }
 import ./crosses { Cross, Pot }
 import ./flowers { Flower, Plant }
 import ./genes { Copies }
-import ./guesses { Gene, Guess }
+import ./guesses { Gene, Guess, is_blank_or }
 import ./puzzles { Puzzle }
 import ./verdicts { Verdict }
 
@@ -28,7 +28,8 @@ pub type Game {
   pub readonly garden: List<Row> = [],
   pub readonly guesses: [Guess; 6] = [Guess {}; 6],
 }
-  claim @garden.size <= garden_rows
+  // The claims spell out the garden's size, so that a change to a constant can't pass unnoticed.
+  claim @garden.size <= 8
   claim every row in @garden { is_true_row(@puzzle, row) }
   // The plants and the request never change, and nor does a row that has been grown.
   claim every method {
@@ -36,10 +37,18 @@ pub type Game {
       and @garden.size >= (old @garden).size
       and @garden[..(old @garden).size] == old @garden
   }
+  // Nothing is sown once the request has been seen, and nothing changes once the answers have.
+  claim every method {
+    match old @stage {
+      :sowing => @stage is not :finished(_)
+      :choosing => @stage is not :sowing and @garden == old @garden
+      :finished(_) => @stage == old @stage and @garden == old @garden and @guesses == old @guesses
+    }
+  }
 
 // Every seedling in the row is one that its two real parents can have.
 spec fn is_true_row(puzzle: Puzzle, row: Row) -> Bool {
-  row.seedlings.size == row_size and every flower in row.seedlings {
+  row.seedlings.size == 18 and every flower in row.seedlings {
     flowers.is_child(puzzle.plant(row.cross.mother), puzzle.plant(row.cross.father), flower)
   }
 }
@@ -58,6 +67,20 @@ pub fn Game.guess(self, pot: Pot) -> Guess { @guesses[Int(pot)] }
 
 // The table can't be changed once the answers are out.
 pub fn Game.set_guess(edit self, pot: Pot, gene: Gene, copies: Copies?) {
+  claim every other_pot: Pot {
+    every other_gene: Gene {
+      @guess(other_pot).cell(other_gene)
+        == if other_pot == pot and other_gene == gene and @stage is not :finished(_) {
+          copies
+        } else {
+          (old self).guess(other_pot).cell(other_gene)
+        }
+    }
+  }
+
+  // Guessing has no effect on what's sown later.
+  claim identical(self, Game { ..old self, guesses: @guesses })
+
   if @stage is not :finished(_) { @guesses[Int(pot)].set(gene, copies) }
 }
 
@@ -65,7 +88,7 @@ pub fn Game.can_sow(self) -> Bool { @stage is :sowing and @garden.size < garden_
 
 // Grows one row of a cross, if there's room and it isn't too late.
 pub fn Game.sow(edit self, cross: Cross) {
-  claim if old @stage is :sowing and (old @garden).size < garden_rows {
+  claim if old @stage is :sowing and (old @garden).size < 8 {
     @garden.size == (old @garden).size + 1 and @garden[@garden.size - 1].cross == cross
   } else {
     @garden == old @garden
@@ -80,6 +103,7 @@ pub fn Game.sow(edit self, cross: Cross) {
 
 // The seedlings in all of this cross's rows.
 pub fn Game.seedlings(self, cross: Cross) -> List<Flower> {
+  claim result == @garden.flat_map(row => if row.cross == cross { row.seedlings } else { [] })
   claim every flower in result {
     flowers.is_child(@puzzle.plant(cross.mother), @puzzle.plant(cross.father), flower)
   }
@@ -97,17 +121,16 @@ spec fn Game.has_no_mistake(self, pot: Pot) -> Bool {
     and is_blank_or(guess.cell(:curl), plant.shape.lower)
 }
 
-spec fn is_blank_or(cell: Copies?, truth: Copies) -> Bool {
-  if cell is some(copies) { copies == truth } else { true }
-}
-
 pub fn Game.verdict(self, cross: Cross) -> Verdict {
   claim if @has_no_mistake(cross.mother) and @has_no_mistake(cross.father) { result != :impossible }
+  claim verdicts.is_deserved(result, @guess(cross.mother), @guess(cross.father), @seedlings(cross))
 
   verdicts.judge(@guess(cross.mother), @guess(cross.father), @seedlings(cross))
 }
 
 pub fn Game.open_request(edit self) {
+  claim @stage == if old @stage is :sowing { Stage.choosing } else { old @stage }
+
   if @stage is :sowing { @stage = :choosing }
 }
 
@@ -129,6 +152,14 @@ pub fn Game.choose(edit self, cross: Cross) {
 pub data Outcome { puzzle: Puzzle, choice: Cross, score: Int }
 
 pub fn Outcome.copies(self, pot: Pot, gene: Gene) -> Copies {
+  spec plant = @puzzle.plant(pot)
+  claim result == match gene {
+    :red => plant.color.upper
+    :yellow => plant.color.lower
+    :ball => plant.shape.upper
+    :curl => plant.shape.lower
+  }
+
   Guess.exactly(@puzzle.plant(pot)).cell(gene) else panic("an exact guess has no blanks")
 }
 

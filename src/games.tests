@@ -51,6 +51,25 @@ test "a cross's rows are pooled, and no other's" {
   expect game.seedlings(b_c).is_empty()
 }
 
+test "a cross's seedlings turn up at its true odds, in every place of every row" {
+  // Each place has an even chance of pink. In 400 games, its count's standard deviation is 10.
+  var pink = [0; 144], pink_neighbors = 0
+  for seed in 0..400 {
+    var game = Game { ..pink_game(), rng: random.new(seed) }
+    for _ in 0..8 { game.sow(a_b) }
+    is_pink = game.seedlings(a_b).map(flower => flower.color == :pink)
+    for place in 0..144 {
+      if is_pink[place] { pink[place] += 1 }
+      if is_pink[place] and is_pink[(place + 1) % 144] { pink_neighbors += 1 }
+    }
+  }
+
+  expect pink.all(count => (count - 200).abs() < 40)
+
+  // If neighbors are independent, this has a standard deviation of 134.
+  expect (pink_neighbors - 400 * 144 / 4).abs() < 540
+}
+
 test "the stages come in order, and each just once" {
   var game = Game.new(1)
   game.choose(a_b)

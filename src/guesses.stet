@@ -14,8 +14,14 @@ pub data DoseGuess { upper: Copies? = none, lower: Copies? = none }
 
 pub data Guess { color: DoseGuess = DoseGuess {}, shape: DoseGuess = DoseGuess {} }
 
+pub spec fn is_blank_or(cell: Copies?, copies: Copies) -> Bool {
+  if cell is some(guessed) { guessed == copies } else { true }
+}
+
 // Whether this dose is one way to fill in the blanks.
 pub fn DoseGuess.allows(self, dose: Dose) -> Bool {
+  claim result == (is_blank_or(@upper, dose.upper) and is_blank_or(@lower, dose.lower))
+
   (@upper is none or @upper == dose.upper) and (@lower is none or @lower == dose.lower)
 }
 
@@ -70,6 +76,10 @@ pub fn Guess.set(edit self, gene: Gene, copies: Copies?) {
 
 // Whether the guessed plant could itself have this flower.
 pub fn Guess.could_bloom_as(self, flower: Flower) -> Bool {
+  claim result
+    == (any color: Dose { @color.allows(color) and color.form(:color) == flower.color }
+      and any shape: Dose { @shape.allows(shape) and shape.form(:shape) == flower.shape })
+
   Trait.all.all(of => @dose(of).fillings().any(dose => dose.form(of) == flower.form(of)))
 }
 

@@ -16,6 +16,8 @@ pub type Puzzle {
 // How many of `flowers.flower_outcomes` give a seedling of this cross this flower.
 pub fn odds(plants: [Plant; 6], cross: Cross, flower: Flower) -> Int {
   claim result >= 0
+  claim (result > 0)
+    == flowers.is_child(plants[Int(cross.mother)], plants[Int(cross.father)], flower)
 
   flowers.flower_odds(plants[Int(cross.mother)], plants[Int(cross.father)], flower)
 }

@@ -125,18 +125,28 @@ pub fn judge_forms(mother: DoseGuess, father: DoseGuess, forms: [Form], seen: [F
   if mother.is_complete() and father.is_complete() { :fits } else { :open }
 }
 
+// Whether this is the one verdict that the rules give to a whole cross.
+pub spec fn is_deserved(verdict: Verdict, mother: Guess, father: Guess, seen: [Flower]) -> Bool {
+  (colors, shapes) = (Trait.color.forms(), Trait.shape.forms())
+  possible = is_possible(mother.color, father.color, colors, seen)
+    and is_possible(mother.shape, father.shape, shapes, seen)
+  plausible = is_plausible(mother.color, father.color, colors, seen)
+    and is_plausible(mother.shape, father.shape, shapes, seen)
+  has_blank = mother.color.has_blank()
+    or mother.shape.has_blank()
+    or father.color.has_blank()
+    or father.shape.has_blank()
+  match verdict {
+    :fits => plausible and not has_blank
+    :open => plausible and has_blank
+    :unlikely => possible and not plausible
+    :impossible => not possible
+  }
+}
+
 // Judges a whole cross, by the worse of its two traits.
 pub fn judge(mother: Guess, father: Guess, seen: [Flower]) -> Verdict {
-  claim (result != :impossible)
-    == (is_possible(mother.color, father.color, Trait.color.forms(), seen)
-      and is_possible(mother.shape, father.shape, Trait.shape.forms(), seen))
-  claim (result is :fits | :open)
-    == (is_plausible(mother.color, father.color, Trait.color.forms(), seen)
-      and is_plausible(mother.shape, father.shape, Trait.shape.forms(), seen))
-  claim if result is :fits | :open {
-    (result == :open)
-      == [mother.color, father.color, mother.shape, father.shape].any(dose => dose.has_blank())
-  }
+  claim is_deserved(result, mother, father, seen)
 
   color = judge_forms(mother.color, father.color, Trait.color.forms(), seen)
   shape = judge_forms(mother.shape, father.shape, Trait.shape.forms(), seen)
