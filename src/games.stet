@@ -55,6 +55,8 @@ spec fn is_true_row(puzzle: Puzzle, row: Row) -> Bool {
 
 // The same number always deals the same puzzle.
 pub fn Game.new(number: Size) -> Game {
+  claim result.puzzle.is_well_dealt()
+
   var rng = random.new(number)
   puzzle = puzzles.deal(edit rng)
   Game { puzzle, rng, number }

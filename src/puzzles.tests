@@ -18,6 +18,23 @@ test "the request is new, and the best pair gives it at least 15 times in 100" {
   expect all_odds.max() == puzzle.best_odds and puzzle.best_odds * 100 >= 15 * 1296 * 1296
 }
 
+test "puzzles reach each limit of the rules for dealing, and go no further" {
+  of = each(Trait.all)
+  var masked = Set<Int>(), variety = Set<Int>(), good_pairs = Set<Int>()
+  for seed in 0..60 {
+    puzzle = dealt(seed)
+    forms = puzzle.plants.map(plant => plant.flower().form(of))
+    masked.add(forms.count(form => form is :crimson | :pompon))
+    variety.add(Set.of(forms).size)
+    good_pairs.add(
+      crosses.all.count(cross => 2 * odds(puzzle.plants, cross, puzzle.request) > puzzle.best_odds)
+    )
+  }
+
+  expect masked == Set.of([1, 2]) and good_pairs == Set.of([1, 2, 3])
+  expect variety.keys().min() == 3 and variety.keys().max() == of.forms().size
+}
+
 test "changing any one plant's counts changes its flower or the odds of one of its crosses" {
   puzzle = dealt(each(0..10))
   of = each(Trait.all)
