@@ -9,7 +9,6 @@ import ./garden_panel
 import ./guesses { Forecast }
 import ./ink { line, muted, run, strong }
 import ./portraits
-import ./puzzles
 
 // The 15 pairs are listed in two columns of this height.
 const list_rows = 8
@@ -27,7 +26,7 @@ pub fn guessed_odds(state: App, request: Flower) {
 pub fn true_odds(outcome: Outcome) {
   puzzle = outcome.puzzle
   pair_list("True odds (★ best)", puzzle.request, cross => {
-    odds = puzzles.odds(puzzle.plants, cross, puzzle.request)
+    odds = outcome.odds(cross)
     entry(
       cross,
       outcome.choice,
@@ -74,7 +73,7 @@ table praise(score: Int) -> Str {
 
 pub fn result(game: Game, outcome: Outcome) {
   puzzle = outcome.puzzle
-  odds = puzzles.odds(puzzle.plants, outcome.choice, puzzle.request)
+  odds = outcome.odds(outcome.choice)
   right = crosses.Pot.all.sum(pot => {
     guesses.Gene.all.count(gene => game.guess(pot).cell(gene) == outcome.copies(pot, gene))
   })

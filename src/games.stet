@@ -150,8 +150,12 @@ pub fn Game.choose(edit self, cross: Cross) {
   if @stage is :choosing { @stage = :finished(cross) }
 }
 
-// All that's revealed at the end.
-pub data Outcome { puzzle: Puzzle, choice: Cross, score: Int }
+// All that's revealed at the end. Other modules can only get one from `Game.outcome`.
+pub type Outcome {
+  pub readonly puzzle: Puzzle,
+  pub readonly choice: Cross,
+  pub readonly score: Int,
+}
 
 pub fn Outcome.copies(self, pot: Pot, gene: Gene) -> Copies {
   spec plant = @puzzle.plant(pot)
@@ -165,10 +169,13 @@ pub fn Outcome.copies(self, pot: Pot, gene: Gene) -> Copies {
   Guess.exactly(@puzzle.plant(pot)).cell(gene) else panic("an exact guess has no blanks")
 }
 
+// The true odds that a seedling of this cross has the requested flower.
+pub fn Outcome.odds(self, cross: Cross) -> Int { @puzzle.odds(cross) }
+
 pub fn Game.outcome(self) -> Outcome? {
   claim (result is not none) == (@stage is :finished(_))
   claim if result is some(outcome) {
-    spec chosen = puzzles.odds(@puzzle.plants, outcome.choice, @puzzle.request)
+    spec chosen = @puzzle.odds(outcome.choice)
     @stage == :finished(outcome.choice)
       and outcome.puzzle == @puzzle
       and outcome.score == 100 * chosen / @puzzle.best_odds
@@ -177,13 +184,11 @@ pub fn Game.outcome(self) -> Outcome? {
   // A pair gets full marks just if no other pair would have done better.
   claim if result is some(outcome) {
     0 <= outcome.score <= 100
-      and (outcome.score == 100) == every other: Cross {
-        puzzles.odds(@puzzle.plants, other, @puzzle.request)
-          <= puzzles.odds(@puzzle.plants, outcome.choice, @puzzle.request)
-      }
+      and (outcome.score == 100)
+        == every other: Cross { @puzzle.odds(other) <= @puzzle.odds(outcome.choice) }
   }
 
   :finished(choice) = @stage else return none
-  odds = puzzles.odds(@puzzle.plants, choice, @puzzle.request)
+  odds = @puzzle.odds(choice)
   Outcome { puzzle: @puzzle, choice, score: full_marks * odds / @puzzle.best_odds }
 }

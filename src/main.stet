@@ -7,7 +7,15 @@ import screen_io { ScreenIo }
 import terminal
 import extra/term_ui as ui
 import ./app { App }
+import ./games { Game, Outcome }
+import ./puzzles { Puzzle }
 import ./view
+
+// The hidden counts are only read to show a parent's flower, to grow seedlings, and for the
+// outcome, which doesn't exist until the final choice. Nothing else may look at them, or at the
+// true odds.
+claim never uses Puzzle.plant except [Game.bloom, Game.sow, Outcome.copies]
+claim never uses Puzzle.odds except [Game.outcome, Outcome.odds]
 
 // What the Seedlings Reveal: work out six dahlias' hidden genes from their seedlings.
 data Options {

@@ -4,7 +4,8 @@ import ./crosses { Cross, Pot }
 import ./flowers { Dose, Flower, Plant, Trait }
 
 pub type Puzzle {
-  pub readonly plants: [Plant; 6],
+  // Other modules only reach these through `plant` and `odds`, whose callers main.stet lists.
+  plants: [Plant; 6],
   pub readonly request: Flower,
   pub readonly best_odds: Int,
 }
@@ -14,7 +15,7 @@ pub type Puzzle {
   claim every cross: Cross { odds(@plants, cross, @request) <= @best_odds }
 
 // How many of `flowers.flower_outcomes` give a seedling of this cross this flower.
-pub fn odds(plants: [Plant; 6], cross: Cross, flower: Flower) -> Int {
+fn odds(plants: [Plant; 6], cross: Cross, flower: Flower) -> Int {
   claim result >= 0
   claim (result > 0)
     == flowers.is_child(plants[Int(cross.mother)], plants[Int(cross.father)], flower)
@@ -36,6 +37,13 @@ pub fn Puzzle.of(plants: [Plant; 6], request: Flower) -> Puzzle? {
 }
 
 pub fn Puzzle.plant(self, pot: Pot) -> Plant { @plants[Int(pot)] }
+
+// The true odds that a seedling of this cross has the requested flower.
+pub fn Puzzle.odds(self, cross: Cross) -> Int {
+  claim result == flowers.flower_odds(@plant(cross.mother), @plant(cross.father), @request)
+
+  odds(@plants, cross, @request)
+}
 
 // One or two of the plants are crimson, or pompons, and they show at least three forms in all.
 spec fn is_varied(doses: [Dose], of: Trait) -> Bool {

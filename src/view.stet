@@ -6,7 +6,7 @@ import ./comparison_panel
 import ./crosses { Pot }
 import ./dialogs
 import ./final_panels
-import ./games { Stage }
+import ./games { Game, Stage }
 import ./garden_panel
 import ./ink { line, muted, run, strong }
 import ./table_panels
@@ -44,6 +44,11 @@ pub fn show(edit state: App) {
 }
 
 fn board(state: App) {
+  // Drawing can't peek at the answers by playing on in a copy of the game.
+  claim never uses Game.sow
+  claim never uses Game.open_request
+  claim never uses Game.choose
+
   line([run(" What the Seedlings Reveal", strong), run("  puzzle {state.game.number}", muted)])
   ui.row(height: :fixed(9), () => {
     table_panels.guess_table(state)
