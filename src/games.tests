@@ -1,4 +1,7 @@
+import ./app { App }
 import ./flowers { Dose }
+import ./model
+import ./screens
 
 const a_b = Cross { mother: :a, father: :b }
 const a_c = Cross { mother: :a, father: :c }
@@ -93,4 +96,106 @@ test "a number deals the same game each time" {
   second.sow(a_b)
   expect first.puzzle == second.puzzle and first.garden == second.garden
   expect first.puzzle != Game.new(8).puzzle
+}
+
+// The rest of these tests check that the screen gives nothing away. They're here since only this
+// file can swap a game's hidden counts. A *twin* of a game has other counts, and agrees with all
+// that the player has seen, so every cell of its screen has to have the same text and style.
+
+fn Game.plants(self) -> [Plant; 6] {
+  var plants = [@puzzle.plant(:a); 6]
+  for pot in Pot.all { plants[Int(pot)] = @puzzle.plant(pot) }
+  plants
+}
+
+// The twin that has these plants and this request, or none if the player could tell them apart.
+fn Game.twin(self, plants: [Plant; 6], request: Flower) -> Game? {
+  if Pot.all.any(pot => plants[Int(pot)].flower() != @bloom(pot)) { return none }
+  if @stage is not :sowing and request != @puzzle.request { return none }
+  for row in @garden {
+    (mother, father) = (plants[Int(row.cross.mother)], plants[Int(row.cross.father)])
+    if row.seedlings.any(flower => flowers.flower_odds(mother, father, flower) == 0) { return none }
+  }
+
+  // The luck that's still to come is hidden too.
+  Game { ..self, puzzle: try Puzzle.of(plants, request), rng: random.new(0) }
+}
+
+fn Game.twin_with_count(self, pot: Pot, gene: Gene, copies: Copies) -> Game? {
+  var plants = @plants()
+  edit plant = plants[Int(pot)]
+  match gene {
+    :red => plant.color.upper = copies
+    :yellow => plant.color.lower = copies
+    :ball => plant.shape.upper = copies
+    :curl => plant.shape.lower = copies
+  }
+
+  if plants == @plants() { none } else { @twin(plants, @puzzle.request) }
+}
+
+// A twin in which many of the counts differ, and the request does too if it can.
+fn Game.random_twin(self, edit rng: Rng) -> Game {
+  var twin = copy self
+  for _ in 0..20 {
+    (pot, gene) = (Pot.all[rng.below(6)], Gene.all[rng.below(4)])
+    if twin.twin_with_count(pot, gene, rng.below(5)) is some(next) { twin = next }
+  }
+
+  twin.twin(twin.plants(), model.all_flowers[rng.below(20)]) else twin
+}
+
+fn fill_in_the_truth(edit game: Game) {
+  for pot in Pot.all {
+    game.guesses[Int(pot)] = Guess.exactly(game.puzzle.plant(pot))
+  }
+}
+
+test "no one count, nor a sealed request, changes the screen before the final choice" {
+  set_time_limit(120s)
+  var state = App.new(1)
+  if each(false, true) { fill_in_the_truth(edit state.game) }
+  keys = each("", "?", "scds", "scdsr", "scdsq", "scdsry", "scdsry\r", "scdsry\ref\r")
+  screen = screens.type_keys(edit state, keys).runs()
+
+  var twins = model.all_flowers.filter_map(request => state.game.twin(state.game.plants(), request))
+  for pot in Pot.all {
+    for gene in Gene.all {
+      for copies in 0..=4 {
+        if state.game.twin_with_count(pot, gene, copies) is some(twin) { twins.push(twin) }
+      }
+    }
+  }
+
+  expect twins.size >= 30
+  for twin in twins {
+    var other = App { ..state, game: twin }
+    expect screens.type_keys(edit other, "").runs() == screen
+  }
+}
+
+test "a key does the same in a twin, unless it sows, opens the request or ends the game" {
+  set_time_limit(120s)
+  seed = each(0..8)
+  var state = App.new(seed), rng = random.new(seed), compared = 0
+  if seed % 2 == 0 { fill_in_the_truth(edit state.game) }
+  _ = screens.type_keys(edit state, ["", "scdsefs", "sbcsry\r"][seed % 3])
+  for _ in 0..100 {
+    key = screens.random_key(edit state, edit rng)
+    var next = copy state, other = App { ..state, game: state.game.random_twin(edit rng) }
+    screen = screens.press(edit next, key)
+    if next.game.stage is :finished(_) {
+      state.dialog = none
+      continue
+    }
+
+    if next.game.garden == state.game.garden and next.game.stage == state.game.stage {
+      expect screens.press(edit other, key).runs() == screen.runs()
+      if other.game.plants() != state.game.plants() { compared += 1 }
+    }
+
+    state = next
+  }
+
+  expect compared >= 80
 }

@@ -1,7 +1,11 @@
 // A slow model of breeding, for the tests. It lays out each parent's four slots and tries every
 // draw, and it shares no logic with the program.
 import big { Integer }
-import ./flowers { Dose, Form }
+import ./flowers { Dose, Flower, Form }
+
+pub const all_flowers = [Form.white, :yellow, :pink, :orange, :crimson].flat_map(color => {
+  [Form.flat, :ruffled, :spiky, :pompon].map(shape => Flower { color, shape })
+})
 
 // The working copies in each way of taking two of a parent's four slots.
 fn gametes(copies: Int) -> List<Int> {

@@ -1,5 +1,6 @@
 // A Session runs the view with no terminal.
 import ./flowers
+import ./screens
 
 const up = "\x1b[A"
 const down = "\x1b[B"
@@ -8,9 +9,7 @@ const left = "\x1b[D"
 
 // Types these keys, and returns the text on the screen.
 fn type_keys(edit state: App, keys: Str, size: (Int, Int) = (80, 24)) -> Text {
-  var session = ui.Session.new(size)
-  session.send_keys(keys, uses_alt: false)
-  session.render((edit provider) => with ui.View = edit provider { show(edit state) }).text()
+  screens.type_keys(edit state, keys, size).text()
 }
 
 fn screen_after(keys: Str) -> Text {
