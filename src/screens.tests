@@ -1,8 +1,13 @@
 // Runs the view with no terminal, for the tests.
 import random { Rng }
 import extra/term_ui as ui
-import extra/tui { Event, Frame }
+import extra/tui { Color, Event, Frame, Style }
 import ./app { App }
+import ./crosses { Pot }
+import ./flowers { Form }
+import ./games { Game, Outcome }
+import ./guesses { Gene }
+import ./verdicts { Verdict }
 import ./view
 
 fn render(edit state: App, edit session: ui.Session) -> Frame {
@@ -27,4 +32,83 @@ pub fn random_key(edit state: App, edit rng: Rng) -> Event {
   var session = ui.Session.new((80, 24))
   _ = render(edit state, edit session)
   rng.choice(session.active_events()) else panic("there's always a key to press")
+}
+
+// The part of one row from column `from` up to `to`.
+pub data Strip { text: Text, styles: List<Style> }
+
+pub fn strip(screen: Frame, row: Int, from: Int, to: Int) -> Strip {
+  var found = Strip { text: "", styles: [] }, column = 0
+  for run in screen.runs()[row] {
+    for char in run.text.chars {
+      if from <= column < to {
+        found.text.push_char(char)
+        found.styles.push(run.style)
+      }
+
+      column += 1
+    }
+  }
+
+  found
+}
+
+pub fn Strip.words(self) -> Text { @text.words().list().join(" ") }
+
+// The style of all that isn't a space, or none if there's more than one.
+pub fn Strip.style(self) -> Style? {
+  var found = List<Style>()
+  for column, char in @text.char_list() {
+    if char != ' ' { found.push_unique(@styles[column]) }
+  }
+
+  if found.size == 1 { found[0] } else { none }
+}
+
+// How things ought to look. These are written out again here, so that a slip in ink.stet shows.
+pub table legend(form: Form) -> (Str, Color) {
+  :white   => ("■", :usual)
+  :yellow  => ("■", :numbered(220))
+  :pink    => ("■", :numbered(212))
+  :orange  => ("■", :numbered(208))
+  :crimson => ("■", :numbered(161))
+  :flat    => ("✿", :numbered(71))
+  :ruffled => ("❉", :numbered(71))
+  :spiky   => ("✶", :numbered(71))
+  :pompon  => ("●", :numbered(71))
+}
+
+pub table mark(verdict: Verdict) -> (Str, Style) {
+  :fits       => ("✓", Style { color: :green })
+  :open       => ("…", Style { dim: true })
+  :unlikely   => ("?", Style { color: :yellow, bold: true })
+  :impossible => ("✗", Style { color: :red, bold: true })
+}
+
+// What the end of this game would reveal.
+pub fn answers(take game: Game) -> Outcome {
+  game.open_request()
+  game.choose(crosses.all[0])
+  game.outcome() else panic("the game is over")
+}
+
+// A game in progress. Its rows are of just three crosses, so that many are pooled, and its table is
+// mostly right, so that every verdict turns up.
+pub fn sample_game(seed: Size) -> App {
+  var state = App.new(seed), rng = random.new(seed)
+  pairs = rng.sample(crosses.all, 3)
+  for _ in 0..=seed % 8 { state.game.sow(pairs[rng.below(3)]) }
+  state.cross = pairs[0]
+
+  truth = answers(state.game)
+  blank_chance = [0.0, 0.2, 0.5][seed % 3]
+  for pot in Pot.all {
+    for gene in Gene.all {
+      if rng.chance(blank_chance) { continue }
+      copies = if rng.chance(0.2) { rng.below(5) } else { truth.copies(pot, gene) }
+      state.game.set_guess(pot, gene, copies)
+    }
+  }
+
+  state
 }
