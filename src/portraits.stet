@@ -100,3 +100,10 @@ test "every flower has a picture of its own" {
 
   expect pictures.size == 20
 }
+
+test "a picture's petals have the color of the flower's name" {
+  // White is left out, since its name is drawn in the terminal's own text color.
+  color = each(Form.yellow, :pink, :orange, :crimson)
+  picture = rows(Flower { color, shape: each(flowers.Trait.shape.forms()) })
+  expect picture.any(row => row.any(run => run.style.color == ink.tint(color)))
+}
