@@ -181,7 +181,7 @@ test "a key does the same in a twin, unless it sows, opens the request or ends t
   if seed % 2 == 0 { fill_in_the_truth(edit state.game) }
   _ = screens.type_keys(edit state, ["", "scdsefs", "sbcsry\r"][seed % 3])
   for _ in 0..100 {
-    key = screens.random_key(edit state, edit rng)
+    key = rng.choice(screens.active_keys(edit state)) else panic("there's always a key")
     var next = copy state, other = App { ..state, game: state.game.random_twin(edit rng) }
     screen = screens.press(edit next, key)
     if next.game.stage is :finished(_) {

@@ -1,5 +1,5 @@
 // Runs the view with no terminal, for the tests.
-import random { Rng }
+import random
 import extra/term_ui as ui
 import extra/tui { Color, Event, Frame, Style }
 import ./app { App }
@@ -27,11 +27,11 @@ pub fn press(edit state: App, key: Event, size: (Int, Int) = (80, 24)) -> Frame 
   render(edit state, edit session)
 }
 
-// One of the keys that the screen is listening for, so a key that's added later gets tried too.
-pub fn random_key(edit state: App, edit rng: Rng) -> Event {
+// The keys that the screen is listening for, so a key that's added later gets tried too.
+pub fn active_keys(edit state: App) -> List<Event> {
   var session = ui.Session.new((80, 24))
   _ = render(edit state, edit session)
-  rng.choice(session.active_events()) else panic("there's always a key to press")
+  session.active_events()
 }
 
 // The part of one row from column `from` up to `to`.

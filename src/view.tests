@@ -140,6 +140,10 @@ test "contradicting a parent's own flower doesn't make a guess impossible" {
 
 test "typing a guess turns to a cross that it bears on" {
   expect screen_after("cdsefsjj0").contains("C×D: 18 seedlings")
+
+  // It stays put if the pair on show has the plant, or if no sown cross does.
+  expect screen_after("cdscejj0").contains("C×E: not sown")
+  expect screen_after("cdsefs0").contains("E×F: 18 seedlings")
 }
 
 // These open the request, confirm that, and close its note.
@@ -205,6 +209,60 @@ test "whatever is pressed, the request and the answers wait for their stage" (
       expect not screen.contains("★") and not screen.contains("truth")
     }
   }
+}
+
+// `Game`'s claims can't stop the interface from replacing the whole game, or from skipping a
+// question.
+test "no key loses what was grown, and each step that can't be undone is asked about first" {
+  set_time_limit(120s)
+  var before = App.new(1)
+  start = each("", "scds", "ssssssss", "s{open_request}")
+  _ = type_keys(edit before, start + each("", "e", "?", "q", "r", "ry", "\r"))
+  puzzle = screens.answers(before.game).puzzle
+  for key in screens.active_keys(edit before) {
+    var state = copy before
+    _ = screens.press(edit state, key)
+    expect screens.answers(state.game).puzzle == puzzle
+
+    garden = state.game.garden
+    if garden != before.game.garden {
+      expect key is :key(:char('s'), _) and before.dialog is none
+      expect garden[..garden.size - 1] == before.game.garden
+      expect garden.last()?.cross == before.cross
+    }
+
+    expect state.game.stage == match (before.dialog, key) {
+      (some(:open_request), :key(:char('y'), _)) => Stage.choosing
+      (some(:choose), :key(:char('y'), _)) => :finished(before.cross)
+      else => before.game.stage
+    }
+  }
+}
+
+test "the same sowings give the same seedlings, whatever is typed between them" {
+  var plain = App.new(1), busy = App.new(1)
+  _ = type_keys(edit plain, "scdsabs")
+  _ = type_keys(edit busy, "3j2s?\r\tefcdrnsl0 qnbas")
+  expect plain.game.garden.size == 3 and plain.game.garden == busy.game.garden
+}
+
+test "on a small terminal, no key changes the game, whatever box was open" {
+  var state = App.new(1)
+  _ = type_keys(edit state, each("s", "sr", "sry\r", "sry\r\r", "sry\r\ry"))
+  before = copy state.game
+  for keys in ["3", "cd", "s", "\t", "y", "r", "\r", "y", "n", " ", "?", "\x1b"] {
+    expect type_keys(edit state, keys, (79, 24)).contains("Please enlarge")
+    expect (state.game.number, state.game.stage) == (before.number, before.stage)
+    expect state.game.garden == before.garden and state.game.guesses == before.guesses
+  }
+}
+
+test "the help gives each mark its own meaning" {
+  screen = screen_after("?")
+  expect words_from(screen, "✓ fits").starts_with("These counts explain the seedlings")
+  expect words_from(screen, "… open").starts_with("The blanks can still be filled in")
+  expect words_from(screen, "? unlikely").starts_with("It could have happened")
+  expect words_from(screen, "✗ impossible").starts_with("These counts couldn't give")
 }
 
 test "? opens the help, which takes the keys until it's closed" {
