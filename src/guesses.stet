@@ -158,8 +158,13 @@ pub fn forecast_flower(mother: Guess, father: Guess, flower: Flower) -> Forecast
 
   color = forecast_form(mother, father, flower.color)
   shape = forecast_form(mother, father, flower.shape)
+
+  // The worst fillings of the two traits make the worst one of the flower.
   proof traits_combine(mother, father, flower, color.low, shape.low)
+
+  // And the best ones make the best.
   proof traits_combine(mother, father, flower, color.high, shape.high)
+
   Forecast {
     low: color.low * shape.low,
     high: color.high * shape.high,
