@@ -26,8 +26,8 @@
   would come up less than once in 200 tries. A right guess is occasionally unlikely.
 - Blanks get the benefit of the doubt. A cross is judged by the best way to fill them in, and is
   "open" if one would fit. Each cross is judged alone, so two may rely on different fillings.
-- Expected counts are a range while they depend on a blank. A count or a percentage is shown as 0
-  only if it can't happen, and otherwise as at least "<0.1".
+- Expected counts are a range while they depend on a blank, rounded outward to whole numbers. A count
+  or a percentage is shown as 0 only if it can't happen, and otherwise as at least "<0.1".
 - Typing a guess turns to a sown cross of that plant, unless the pair on show includes it.
 - In every puzzle, one or two plants are crimson and one or two are pompons, and the six show at least
   three colors and three shapes. Only one table agrees with their flowers and the true odds of all 15
@@ -36,5 +36,6 @@
   most three pairs have more than half of those odds.
 - The table can be changed until the final choice, and doesn't count toward the score.
 - Opening the request, the final choice, and quitting a game that has seedlings all ask first.
+  Ctrl-C stops the program at once.
 - Nothing is saved. The same puzzle number and the same sowings, in order, give the same seedlings.
 - On a terminal that's smaller than 80 by 24, the game waits, and can only be quit.

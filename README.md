@@ -38,19 +38,45 @@ It needs a UTF-8 terminal of at least 80 by 24, and looks best with 256 colors.
 
 ## What's proved
 
-- Every seedling in the garden is one that its two real parents can have, by passing on two of their
-  four copies of each gene.
-- A cross is judged impossible only if no way of filling in its parents' blanks could give all of its
-  seedlings. If each of their cells is right or blank, it's never judged impossible.
-- The score is the chosen pair's odds as a percentage of the best pair's, rounded down. It's 100 just
-  if no pair has better odds, and some pair can always give the requested flower.
-- The garden never has more than eight rows of 18. Sowing adds a row whenever there's room and the
-  request is sealed. Grown rows, the plants and the request never change during a game.
+The proofs are about the game's rules, and stop where the screen begins. They take as given which
+counts make which flower, how large the odds of a color or a shape are, and which counts of seedlings
+are rare. Those three are tested in every case, as the next section says.
+
+- **Seedlings.** Every seedling in the garden is one that its two real parents can have, by passing
+  on two of their four copies of each gene.
+- **Impossible.** A cross is judged on the seedlings of all of its rows, and no others. It's
+  impossible just if no way of filling in its parents' blanks could give them all. If each of their
+  cells is right or blank, it's never impossible.
+- **Unlikely.** Otherwise it's unlikely just if every filling that could give them needs a rare count
+  of some color or shape. Any other cross is open while either parent has a blank, and then fits.
+- **Expected seedlings.** The range for a color, a shape or a whole flower includes the odds of every
+  filling, and each of its ends is the odds of some filling.
+- **The score** is the chosen pair's true odds as a percentage of the best pair's, rounded down. It's
+  100 just if no pair has better odds, and some pair can always give the requested flower.
+- **The garden** never has more than eight rows of 18. Sowing adds a row whenever there's room and the
+  request is sealed.
+- **A game only moves on.** No move changes a grown row, the plants or the request. Nothing is sown
+  once the request is open, and the choice and the table are final at the end. A guess changes its
+  own cell and nothing else. The game gives out no request while it's sealed, and no outcome before
+  the final choice.
+- **Dealing.** Every puzzle that's dealt keeps the rules for plants and requests in NOTES.md, including
+  that only one table agrees with its flowers and true odds. The dealer checks those rules each time,
+  and tries again until they hold. What's proved is that its check lets no bad puzzle through.
+
+The compiler also checks who reads the hidden counts. Outside the module that deals them, they're
+only read to show a parent's flower, to grow seedlings and for the outcome. Drawing the board can't
+sow, open the request or choose, even in a copy of the game.
 
 ## What's only tested
 
-- The odds themselves, and which counts give which flower. Every possible cross is compared with a
-  separate model that tries each draw. Samples check that seedlings turn up at those odds.
-- The expected counts, and the line between "fits" and "unlikely".
-- That dealt puzzles can be told apart, and that their requests are worth asking.
-- The screen and the keys, including that the request and the answers aren't shown early.
+- **The odds,** and which counts give which flower. Every possible cross is compared with a separate
+  model that tries each draw. Samples check that seedlings turn up at those odds, independently.
+- **Which counts are rare.** Every count that a garden can show, at all odds that a cross can have, is
+  compared with exact arithmetic.
+- **That the screen gives nothing away.** Before the final choice, games that differ only in hidden
+  counts or in a sealed request have to draw the same text in the same styles, and answer keys alike.
+  That's tried on sample games.
+- **That the screen shows what the game says.** In sample games, the seedlings, counts, bars, marks,
+  explanations, odds and answers are checked in place, most of them with their colors. So is rounding.
+- **The keys,** including the questions that come first, and that no key replaces a game in progress.
+- **That dealing finishes,** that its puzzles vary, and that a number always deals the same one.
