@@ -163,6 +163,14 @@ test "each pair's odds of the request come from the table" {
   expect words_from(screen_after(open_request), "│ A×B") == "0-100% B×F 0-100%"
 }
 
+test "a range doesn't start at 0 if every filling can give the flower" {
+  // A is 2 2 2 1, and B has 2 Yellows and 1 Curl. However B is filled in, at least 1 seedling in 24
+  // is pink, and as many are ruffled.
+  keys = "s2l2l2l1j1hh2"
+  expect comparison(screen_after(keys), "pink") == "0 0.7-4"
+  expect words_from(screen_after(keys + open_request), "│ A×B").starts_with("0.1-6%")
+}
+
 test "the end shows the score, the true odds and the answers" {
   screen = screen_after("4l1{open_request}ad\ry")
   expect screen.contains("Score: 50 of 100") and screen.contains("Your odds: 25.0%")
