@@ -21,3 +21,15 @@ test "a range is shown from the whole number at or below it to the one at or abo
     expect number(to) == (F64(total * high) / 1296.0).ceil()
   }
 }
+
+// Counts are shown out of a trait's outcomes, and percentages out of a whole flower's.
+test "whether it's exact or a range's end, a number is 0 just if its odds are" {
+  (total, outcomes) = each((18, 1296), (144, 1296), (100, 1296 * 1296))
+  for low in 0..=1296 {
+    for high in [low, min(low + 1, outcomes), outcomes] {
+      ends = share_of(total, Forecast { low, high, outcomes }).split('-').list()
+      expect (ends[0].to_float() == 0.0) == (low == 0)
+      expect (ends[ends.size - 1].to_float() == 0.0) == (high == 0)
+    }
+  }
+}
