@@ -26,8 +26,10 @@
   would come up less than once in 200 tries. A right guess is occasionally unlikely.
 - Blanks get the benefit of the doubt. A cross is judged by the best way to fill them in, and is
   "open" if one would fit. Each cross is judged alone, so two may rely on different fillings.
-- Expected counts are a range while they depend on a blank, rounded outward to whole numbers. A count
-  or a percentage is shown as 0 only if it can't happen, and otherwise as at least "<0.1".
+- Expected counts are a range while they depend on a blank, rounded outward to whole numbers, or to a
+  tenth if it starts between 0 and 1. An expected count or a pair's odds is shown as 0 only if it
+  can't happen, and otherwise as at least "<0.1". So a range starts at 0 only if some filling rules
+  that flower out.
 - Typing a guess turns to a sown cross of that plant, unless the pair on show includes it.
 - In every puzzle, one or two plants are crimson and one or two are pompons, and the six show at least
   three colors and three shapes. Only one table agrees with their flowers and the true odds of all 15

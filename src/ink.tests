@@ -11,13 +11,19 @@ test "an exact share is shown to the nearest tenth, and as 0 only if it can't ha
   }
 }
 
-test "a range is shown from the whole number at or below it to the one at or above it" {
+test "a range is rounded outward to whole numbers, or to a tenth if it starts below 1" {
   (total, width) = (each(18, 100, 144), each(1, 500))
   for odds in 0..1296 {
     high = min(odds + width, 1296)
     (from, some(to)) = share_of(total, Forecast { low: odds, high, outcomes: 1296 }).cut('-')
       else panic("it isn't a range")
-    expect number(from) == (F64(total * odds) / 1296.0).floor()
+    low = F64(total * odds) / 1296.0
+    if 0.0 < low < 0.1 {
+      expect from == "<0.1"
+    } else {
+      expect number(from) == if low < 1.0 { (10.0 * low).floor() / 10.0 } else { low.floor() }
+    }
+
     expect number(to) == (F64(total * high) / 1296.0).ceil()
   }
 }
