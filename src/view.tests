@@ -35,6 +35,10 @@ test "digits fill the cell under the cursor, and Backspace clears it" {
   expect words_from(screen_after("{down}j1"), "│C").contains("[1]")
 }
 
+test "Backspace clears a cell on a terminal that sends it as Ctrl-H" {
+  expect words_from(screen_after("3\x08"), "│A") == "✿ crimson flat [·] · · ·"
+}
+
 test "the cursor wraps around" {
   expect words_from(screen_after("{up}{left}4"), "│F") == "● crimson pompon · · · [4]"
 }
