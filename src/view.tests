@@ -1,5 +1,6 @@
 // A Session runs the view with no terminal.
 import ./flowers
+import ./guesses { Gene }
 import ./screens
 
 const up = "\x1b[A"
@@ -37,6 +38,21 @@ test "digits fill the cell under the cursor, and Backspace clears it" {
 
 test "Backspace clears a cell on a terminal that sends it as Ctrl-H" {
   expect words_from(screen_after("3\x08"), "│A") == "✿ crimson flat [·] · · ·"
+}
+
+test "each of the table's keys works, in each way that it can be typed or sent" {
+  (spellings, pot, gene, copies) = each(
+    ("{up} \x1bOA k", Pot.f, Gene.red, some(3)),
+    ("{down} \x1bOB j", :b, :red, 3),
+    ("{right} \x1bOC l", :a, :yellow, 3),
+    ("{left} \x1bOD h", :a, :curl, 3),
+    ("\x7f \x08 \x1b[3~", :a, :red, none),
+  )
+  for key in spellings.split(' ') {
+    var state = App.new(1)
+    _ = type_keys(edit state, "3{key}")
+    expect (state.pot, state.gene) == (pot, gene) and state.game.guess(:a).cell(:red) == copies
+  }
 }
 
 test "the cursor wraps around" {
