@@ -143,9 +143,9 @@ fn table_keys(edit state: App) {
     if ui.is_pressed(:char(Char(digit))) { state.type_guess(copies) }
   }
 
-  if ui.is_pressed(:backspace) or ui.is_pressed(:delete) or ui.is_pressed(:char(' ')) {
-    state.type_guess(none)
-  }
+  // Some terminals send Backspace as Ctrl-H.
+  is_backspace = ui.is_pressed(:backspace) or ui.is_pressed(:char('h'), mods: :ctrl)
+  if is_backspace or ui.is_pressed(:delete) or ui.is_pressed(:char(' ')) { state.type_guess(none) }
 }
 
 fn cross_keys(edit state: App) {
