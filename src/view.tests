@@ -90,6 +90,11 @@ test "a pair that's half named, or a plant with itself, isn't sown" {
   expect sown("ccds") == ["C×D"] and sown("c\x1bs") == ["A×B"]
 }
 
+test "the garden doesn't offer to sow the old pair while a new one is half named" {
+  expect screen_after("").contains("s sows 18 seeds of A×B.")
+  expect not screen_after("c").contains("s sows")
+}
+
 test "a notice lasts until the next key" {
   expect screen_after("cc").contains("can't pollinate itself")
   expect not screen_after("ccj").contains("can't pollinate itself")
