@@ -95,6 +95,17 @@ test "the garden doesn't offer to sow the old pair while a new one is half named
   expect not screen_after("c").contains("s sows")
 }
 
+// Sowing doesn't ask first, so this line is all that says what a row will be spent on.
+test "s sows just when the garden says that it will, and the pair that it names" {
+  var state = App.new(1)
+  start = each("", "scds", "ssssssss", "s{open_request}")
+  screen = type_keys(edit state, start + each("", "e", "ee", "ef", "ef3", "e\x1b", "e\t"))
+  rows = state.game.garden.size
+  _ = type_keys(edit state, "s")
+  expect state.game.garden[rows..].map(row => row.cross)
+    == crosses.all.filter(cross => screen.contains("s sows 18 seeds of {cross.title()}."))
+}
+
 test "a notice lasts until the next key" {
   expect screen_after("cc").contains("can't pollinate itself")
   expect not screen_after("ccj").contains("can't pollinate itself")
