@@ -28,9 +28,7 @@ fn sown_row(state: App, row: Row) {
 }
 
 fn next_step(state: App) -> Text {
-  if state.game.can_sow() {
-    "s sows {games.row_size} seeds of {state.cross.title()}."
-  } else {
-    "r opens the request."
-  }
+  if not state.game.can_sow() { return "r opens the request." }
+  if state.first_parent is not none { return "Name the second parent." }
+  "s sows {games.row_size} seeds of {state.cross.title()}."
 }
