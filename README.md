@@ -65,7 +65,9 @@ are rare. Those three are tested in every case, as the next section says.
 
 The compiler also checks who reads the hidden counts. Outside the module that deals them, they're
 only read to show a parent's flower, to grow seedlings and for the outcome. Drawing the board can't
-sow, open the request or choose, even in a copy of the game.
+sow, open the request or choose, even in a copy of the game. Nothing on the screen can deal the same
+puzzle again from its number to look at that one's answers. The dialogs and keys do have to make those
+three moves, so it's only tested that they don't look ahead in a copy.
 
 ## What's only tested
 

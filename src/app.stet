@@ -25,6 +25,9 @@ pub fn random_number() -> Size { Random.below(1_000_000) }
 
 pub fn App.new(number: Size) -> App { App { game: Game.new(number) } }
 
+// The next puzzle is a random one, so dealing it says nothing about this one.
+pub fn App.start_another(edit self) { self = App.new(random_number()) }
+
 // The cursor wraps around at the table's edges.
 pub fn App.move_cursor(edit self, right: Int, down: Int) {
   @gene = Gene.all[(Int(@gene) + right).floor_mod(Gene.all.size)]

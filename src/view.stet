@@ -9,6 +9,7 @@ import ./final_panels
 import ./games { Game, Stage }
 import ./garden_panel
 import ./ink { line, muted, run, strong }
+import ./puzzles
 import ./table_panels
 
 const screen_columns = 80
@@ -17,6 +18,9 @@ const screen_rows = 24
 // This runs again after every key, so change the state only inside a handler, such as
 // `if ui.is_pressed(…)`.
 pub fn show(edit state: App) {
+  // A game's number is no secret, so dealing from it again would be a way to its answers.
+  claim never uses puzzles.deal except [App.start_another]
+
   // A notice lasts until the next key, which goes on to its usual handler.
   ui.intercept_keys(_ => {
     state.notice.clear()
@@ -129,7 +133,7 @@ fn stage_keys(edit state: App) {
       if ui.is_pressed(:char('r')) { state.dialog = :open_request }
     }
     :choosing => if ui.is_pressed(:enter) { state.ask_to_choose() }
-    :finished(_) => if ui.is_pressed(:char('n')) { state = App.new(app.random_number()) }
+    :finished(_) => if ui.is_pressed(:char('n')) { state.start_another() }
   }
 }
 
