@@ -55,10 +55,11 @@ are rare. Those three are tested in every case, as the next section says.
   100 just if no pair has better odds, and some pair can always give the requested flower.
 - **The garden** never has more than eight rows of 18. Sowing adds a row whenever there's room and the
   request is sealed.
-- **A game only moves on.** No move changes a grown row, the plants or the request. Nothing is sown
-  once the request is open, and the choice and the table are final at the end. A guess changes its
-  own cell and nothing else. The game gives out no request while it's sealed, and no outcome before
-  the final choice.
+- **A game only moves on.** It starts with an empty garden, a blank table and a sealed request. No
+  move changes a grown row, the plants or the request. Nothing is sown once the request is open, and
+  the choice and the table are final at the end. A guess changes its own cell and nothing else, and
+  sowing, opening the request and choosing leave the table alone. The game gives out no request while
+  it's sealed, and no outcome before the final choice.
 - **Dealing.** Every puzzle that's dealt keeps the rules for plants and requests in NOTES.md, including
   that only one table agrees with its flowers and true odds. The dealer checks those rules each time,
   and tries again until they hold. What's proved is that its check lets no bad puzzle through.

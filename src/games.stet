@@ -57,6 +57,10 @@ spec fn is_true_row(puzzle: Puzzle, row: Row) -> Bool {
 pub fn Game.new(number: Size) -> Game {
   claim result.puzzle.is_well_dealt()
 
+  // Nothing is sown, guessed or revealed yet.
+  claim result.number == number and result.stage == :sowing and result.garden.is_empty()
+  claim every guess in result.guesses { guess == Guess {} }
+
   var rng = random.new(number)
   puzzle = puzzles.deal(edit rng)
   Game { puzzle, rng, number }
@@ -96,6 +100,8 @@ pub fn Game.sow(edit self, cross: Cross) {
     @garden == old @garden
   }
 
+  claim identical(self, Game { ..old self, garden: @garden, rng: @rng })
+
   if not @can_sow() { return }
   (mother, father) = (@puzzle.plant(cross.mother), @puzzle.plant(cross.father))
   var seedlings = List<Flower>()
@@ -132,6 +138,7 @@ pub fn Game.verdict(self, cross: Cross) -> Verdict {
 
 pub fn Game.open_request(edit self) {
   claim @stage == if old @stage is :sowing { Stage.choosing } else { old @stage }
+  claim identical(self, Game { ..old self, stage: @stage })
 
   if @stage is :sowing { @stage = :choosing }
 }
@@ -146,6 +153,7 @@ pub fn Game.request(self) -> Flower? {
 // There's only one final choice, and it comes after the request is opened.
 pub fn Game.choose(edit self, cross: Cross) {
   claim @stage == if old @stage is :choosing { Stage.finished(cross) } else { old @stage }
+  claim identical(self, Game { ..old self, stage: @stage })
 
   if @stage is :choosing { @stage = :finished(cross) }
 }
