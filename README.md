@@ -44,6 +44,7 @@ are rare. Those three are tested in every case, as the next section says.
 
 - **Seedlings.** Every seedling in the garden is one that its two real parents can have, by passing
   on two of their four copies of each gene.
+- **A parent's own flower** never contradicts a guess whose cells are each right or blank.
 - **Impossible.** A cross is judged on the seedlings of all of its rows, and no others. It's
   impossible just if no way of filling in its parents' blanks could give them all. If each of their
   cells is right or blank, it's never impossible.

@@ -67,7 +67,14 @@ pub fn Game.new(number: Size) -> Game {
 }
 
 // The flower that an inherited plant has itself.
-pub fn Game.bloom(self, pot: Pot) -> Flower { @puzzle.plant(pot).flower() }
+pub fn Game.bloom(self, pot: Pot) -> Flower {
+  // The first clue never contradicts a guess that's right as far as it goes.
+  claim every guess: Guess {
+    if guess.allows(@puzzle.plant(pot)) { guess.could_bloom_as(result) }
+  }
+
+  @puzzle.plant(pot).flower()
+}
 
 pub fn Game.guess(self, pot: Pot) -> Guess { @guesses[Int(pot)] }
 
