@@ -47,7 +47,8 @@ are rare. Those three are tested in every case, as the next section says.
 - **A parent's own flower** never contradicts a guess whose cells are each right or blank.
 - **Impossible.** A cross is judged on the seedlings of all of its rows, and no others. It's
   impossible just if no way of filling in its parents' blanks could give them all. If each of their
-  cells is right or blank, it's never impossible.
+  cells is right or blank, it's never impossible. An impossible cross always has a color or a shape
+  that grew, and that no filling can give.
 - **Unlikely.** Otherwise it's unlikely just if every filling that could give them needs a rare count
   of some color or shape. Any other cross is open while either parent has a blank, and then fits.
 - **Expected seedlings.** The range for a color, a shape or a whole flower includes the odds of every

@@ -77,7 +77,7 @@ pub fn explanation(game: Game, cross: Cross) -> Run {
     :unlikely if culprit is some(form) => "Unlikely, but possible: {count_of(form, seen)} {form.name} in {seen.size} takes luck rarer than 1 in {verdicts.rarity}."
     :unlikely => "Unlikely, but possible: however the blanks are filled, it takes rare luck."
     :impossible if culprit is some(form) => "Impossible: these counts give no {form.name} seedlings, and {cross.title()} has {count_of(form, seen)}."
-    :impossible => "Impossible: no way of filling the blanks gives all of these seedlings."
+    :impossible => panic("one form is always to blame, as verdicts.stet proves")
   }
 
   run(text, ink.verdict_style(verdict))

@@ -187,3 +187,33 @@ proof fn truth_is_possible(
 
   prove explains(mother.dose(of), father.dose(of), of.forms(), seen)
 }
+
+// The player can always be told which seedlings rule a guess out.
+pub proof fn one_form_is_to_blame(mother: Guess, father: Guess, seen: [Flower]) {
+  require judge(mother, father, seen) == :impossible
+
+  claim any form: Form {
+    not is_possible(mother.dose(form.of), father.dose(form.of), [form], seen)
+  }
+
+  possible_together(mother.color, father.color, :color, seen)
+  possible_together(mother.shape, father.shape, :shape, seen)
+}
+
+// Forms that are each possible alone are possible together, since one filling gives them all.
+proof fn possible_together(mother: DoseGuess, father: DoseGuess, of: Trait, seen: [Flower]) {
+  claim if every form in of.forms() { is_possible(mother, father, [form], seen) } {
+    is_possible(mother, father, of.forms(), seen)
+  }
+
+  (hers, his) = (widest(mother), widest(father))
+  prove mother.allows(hers) and father.allows(his)
+  prove every form: Form {
+    if is_possible(mother, father, [form], seen) { explains(hers, his, [form], seen) }
+  }
+}
+
+// Two copies can pass on none, one or two, which is all that any count can.
+spec fn widest(guess: DoseGuess) -> Dose {
+  Dose { upper: guess.upper else 2, lower: guess.lower else 2 }
+}
