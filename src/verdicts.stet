@@ -207,7 +207,6 @@ proof fn possible_together(mother: DoseGuess, father: DoseGuess, of: Trait, seen
   }
 
   (hers, his) = (widest(mother), widest(father))
-  prove mother.allows(hers) and father.allows(his)
   prove every form: Form {
     if is_possible(mother, father, [form], seen) { explains(hers, his, [form], seen) }
   }
