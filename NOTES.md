@@ -4,8 +4,20 @@
 - **Does a parent's own flower count as evidence?** The spec says that a guess is impossible only if
   it couldn't produce an observed *seedling*. The six parents' flowers are shown, as a first clue. A
   guess that contradicts one gets a mark of its own, ≠, and that never makes it impossible.
+  Nor does the flower limit how blanks are filled, so a range can be wider, and a cross more open,
+  than the parents' flowers allow.
 - **When is the requested flower named?** The spec doesn't say. It stays sealed until the player
   stops sowing. Otherwise they could count matching seedlings and ignore the table.
+- **Should a pair that can give the request ever score 0?** The score rounds down, so a pair with
+  under 1% of the best odds scores the same as one with none. About 1 puzzle in 17 has such a pair.
+  It could score 1 instead.
+- **Should a guess change the pair that `s` sows?** The pair on show is also the one to be sown, and
+  typing a guess can turn to another. The garden says which, but `s` doesn't ask, so a player who
+  named a pair and then guessed may spend a row on the wrong one. A named pair could stay until it's sown.
+- **How often may a right guess be called unlikely?** At 1 in 200 for each color and shape, it
+  happens to about 1 cross in 80, or in 1 game in 11 if eight different crosses are sown. A stricter
+  limit would flag fewer right guesses, and fewer wrong ones.
+- **Should Ctrl-C ask first, as `q` does?** It stops the program at once, and the game isn't saved.
 
 ## Rules that must always hold
 1. Every seedling gets exactly two of each parent's four copies of a gene, and any two are as likely
@@ -38,6 +50,5 @@
   most three pairs have more than half of those odds.
 - The table can be changed until the final choice, and doesn't count toward the score.
 - Opening the request, the final choice, and quitting a game that has seedlings all ask first.
-  Ctrl-C stops the program at once.
 - Nothing is saved. The same puzzle number and the same sowings, in order, give the same seedlings.
 - On a terminal that's smaller than 80 by 24, the game waits, and can only be quit.
