@@ -1,13 +1,6 @@
 # Notes
 
 ## Open questions
-- **Does a parent's own flower count as evidence?** The spec says that a guess is impossible only if
-  it couldn't produce an observed *seedling*. The six parents' flowers are shown, as a first clue. A
-  guess that contradicts one gets a mark of its own, ≠, and that never makes it impossible.
-  Nor does the flower limit how blanks are filled, so a range can be wider, and a cross more open,
-  than the parents' flowers allow.
-- **When is the requested flower named?** The spec doesn't say. It stays sealed until the player
-  stops sowing. Otherwise they could count matching seedlings and ignore the table.
 - **Should a pair that can give the request ever score 0?** The score rounds down, so a pair with
   under 1% of the best odds scores the same as one with none. About 1 puzzle in 17 has such a pair.
   It could score 1 instead.
@@ -17,7 +10,6 @@
 - **How often may a right guess be called unlikely?** At 1 in 200 for each color and shape, it
   happens to about 1 cross in 80, or in 1 game in 11 if eight different crosses are sown. A stricter
   limit would flag fewer right guesses, and fewer wrong ones.
-- **Should Ctrl-C ask first, as `q` does?** It stops the program at once, and the game isn't saved.
 
 ## Rules that must always hold
 1. Every seedling gets exactly two of each parent's four copies of a gene, and any two are as likely
@@ -36,6 +28,8 @@
 - The four genes are inherited independently of one another.
 - A guess is unlikely if, for some color or shape, a count as high as the observed one, or as low,
   would come up less than once in 200 tries. A right guess is occasionally unlikely.
+- The six parents' own flowers are shown, as a first clue. A guess that contradicts one gets ≠, and
+  that never makes it impossible. Verdicts and expected ranges don't use that flower to fill in blanks.
 - Blanks get the benefit of the doubt. A cross is judged by the best way to fill them in, and is
   "open" if one would fit. Each cross is judged alone, so two may rely on different fillings.
 - Expected counts are a range while they depend on a blank, rounded outward to whole numbers, or to a
@@ -46,9 +40,11 @@
 - In every puzzle, one or two plants are crimson and one or two are pompons, and the six show at least
   three colors and three shapes. Only one table agrees with their flowers and the true odds of all 15
   crosses, though eight rows may not be enough to find it.
+- The request stays sealed until sowing ends.
 - No parent already has the requested flower. The best pair gives it at least 15% of the time, and at
   most three pairs have more than half of those odds.
 - The table can be changed until the final choice, and doesn't count toward the score.
 - Opening the request, the final choice, and quitting a game that has seedlings all ask first.
+- Ctrl-C stops the program at once, without asking.
 - Nothing is saved. The same puzzle number and the same sowings, in order, give the same seedlings.
 - On a terminal that's smaller than 80 by 24, the game waits, and can only be quit.

@@ -25,6 +25,15 @@ test "Ctrl-C isn't a success" {
   expect main() == 130
 }
 
+test "Ctrl-C doesn't ask first, even with seedlings to lose" {
+  run_as_written()
+  Env.arguments = ["--puzzle", "1"]
+  Stdin.after(1s, "\rs")
+  Stdin.after(2s, "\x03")
+  expect main() == 130 and Terminal.mode is :normal
+  expect Stdout.out.contains("18 seedlings") and not Stdout.out.contains("Quit?")
+}
+
 test "the terminal is put back after SIGTERM" {
   run_as_written()  // If the signal were lost, the program would rightly keep running.
   Signals.after(1s, :term)
