@@ -182,6 +182,28 @@ test "typing a guess turns to a cross that it bears on" {
   expect screen_after("cdsefs0").contains("E×F: 18 seedlings")
 }
 
+test "a guess doesn't change the pair that I named, so s sows that one" {
+  expect sown("abscd4s") == ["A×B", "C×D"]
+  expect words_from(screen_after("abscd4s"), "│A") == "✿ crimson flat [4] · · ·"
+  expect sown("abscdscd4s") == ["A×B", "C×D", "C×D"]
+}
+
+test "a letter that's taken back doesn't release a named pair" {
+  screen = screen_after("abscde\x1b ")
+  expect screen.contains("C×D: not sown") and screen.contains("s sows 18 seeds of C×D.")
+}
+
+test "sowing a named pair releases it, and so does Tab" {
+  expect screen_after("abscds4").contains("A×B: 18 seedlings")
+  expect screen_after("abscdsab\t").contains("C×D: 18 seedlings")
+  expect screen_after("abscdsab\t4").contains("A×B: 18 seedlings")
+}
+
+test "a guess doesn't change the pair that I named for the request" {
+  expect screen_after("abs{open_request}df4\r").contains("Choose D×F?")
+  expect screen_after("abs{open_request}df4\ry").contains("Score: 100 of 100")
+}
+
 // These open the request, confirm that, and close its note.
 const open_request = "ry\r"
 
