@@ -1,4 +1,5 @@
 // A Session runs the view with no terminal.
+import ./crosses { Cross }
 import ./flowers
 import ./guesses { Gene }
 import ./screens
@@ -202,6 +203,48 @@ test "sowing a named pair releases it, and so does Tab" {
 test "a guess doesn't change the pair that I named for the request" {
   expect screen_after("abs{open_request}df4\r").contains("Choose D×F?")
   expect screen_after("abs{open_request}df4\ry").contains("Score: 100 of 100")
+}
+
+// The garden has room, is full or is closed. The named pair was sown before or wasn't, and a box or
+// a first letter may be waiting. After each key, a guess for A turns to A×B unless a pair is held.
+test "a named pair stays until a key sows it, names another or leaves it by Tab, and no longer" {
+  set_time_limit(120s)
+  var before = App.new(1)
+  garden = "abscdscesefs" + each("", "ssss", open_request)
+  named = each(Cross { mother: :c, father: :e }, Cross { mother: :d, father: :f })
+  waiting = each("", "c", "?", "q", "r", "\r")
+  _ = type_keys(edit before, "{garden}{named.mother.letter}{named.father.letter}{waiting}")
+  for key in screens.active_keys(edit before) {
+    var state = copy before, wanted = named
+    _ = screens.press(edit state, key)
+    if state.game.garden != before.game.garden or (before.dialog is none and key is :key(:tab, _)) {
+      wanted = Cross { mother: :a, father: :b }
+    }
+
+    if waiting == "c" and key is :key(:char(letter), _) {
+      if Pot.from_name("{letter.lower_ascii()}") is some(pot) {
+        wanted = Cross.between(:c, pot) else named
+      }
+    }
+
+    state.pot = :a
+    state.type_guess(4)
+    expect state.cross == wanted
+  }
+}
+
+test "each way of typing or clearing a guess turns to a sown cross unless one is held" {
+  var before = App.new(1)
+  is_named = each(false, true)
+  _ = type_keys(
+    edit before,
+    "abscdsefs" + each("", open_request) + if is_named { "ef" } else { "" },
+  )
+  (pot, sown_cross) = each((Pot.a, "A×B"), (:d, "C×D"), (:f, "E×F"))
+  for at, key in ["0", "1", "2", "3", "4", " ", "\x7f", "\x08", "\x1b[3~"] {
+    var state = App { ..before, pot, gene: Gene.all[at % 4] }
+    expect type_keys(edit state, key).contains("╭ {if is_named { "E×F" } else { sown_cross }}: 18")
+  }
 }
 
 // These open the request, confirm that, and close its note.
