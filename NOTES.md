@@ -4,9 +4,6 @@
 - **Should a pair that can give the request ever score 0?** The score rounds down, so a pair with
   under 1% of the best odds scores the same as one with none. About 1 puzzle in 17 has such a pair.
   It could score 1 instead.
-- **Should a guess change the pair that `s` sows?** The pair on show is also the one to be sown, and
-  typing a guess can turn to another. The garden says which, but `s` doesn't ask, so a player who
-  named a pair and then guessed may spend a row on the wrong one. A named pair could stay until it's sown.
 - **How often may a right guess be called unlikely?** At 1 in 200 for each color and shape, it
   happens to about 1 cross in 80, or in 1 game in 11 if eight different crosses are sown. A stricter
   limit would flag fewer right guesses, and fewer wrong ones.
@@ -22,6 +19,7 @@
    full marks, and some pair can always give the requested flower.
 6. I never get more garden than there is, and what I've grown never changes.
 7. The hidden counts stay hidden until I've chosen, and they never change during a game.
+8. Typing in my table never changes a pair that I've named and haven't since sown or left.
 
 ## Other rules
 - A plant can't be crossed with itself, and A×B is the same cross as B×A. Rows of one cross are pooled.
@@ -36,7 +34,12 @@
   tenth if it starts between 0 and 1. An expected count or a pair's odds is shown as 0 only if it
   can't happen, and otherwise as at least "<0.1". So a range starts at 0 only if some filling rules
   that flower out.
-- Typing a guess turns to a sown cross of that plant, unless the pair on show includes it.
+- A pair that's named by its two letters is held on show until a row of it is sown, another is named,
+  or Tab or Shift-Tab is pressed. That's so whether or not it was sown before, and both before and
+  after the request is opened. A first letter that's taken back, or an `s` that sows nothing, doesn't
+  release it.
+- While no pair is held, typing or clearing a guess turns to a sown cross of that plant, unless the
+  pair on show includes it.
 - In every puzzle, one or two plants are crimson and one or two are pompons, and the six show at least
   three colors and three shapes. Only one table agrees with their flowers and the true odds of all 15
   crosses, though eight rows may not be enough to find it.

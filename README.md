@@ -62,6 +62,8 @@ are rare. Those three are tested in every case, as the next section says.
   the choice and the table are final at the end. A guess changes its own cell and nothing else, and
   sowing, opening the request and choosing leave the table alone. The game gives out no request while
   it's sealed, and no outcome before the final choice.
+- **A named pair** is held once its second letter is given, and a guess never changes or releases a
+  held pair. Sowing spends its row on the pair on show, and releases that just if a row was sown.
 - **Dealing.** Every puzzle that's dealt keeps the rules for plants and requests in NOTES.md, including
   that only one table agrees with its flowers and true odds. The dealer checks those rules each time,
   and tries again until they hold. What's proved is that its check lets no bad puzzle through.
@@ -84,4 +86,5 @@ three moves, so it's only tested that they don't look ahead in a copy.
 - **That the screen shows what the game says.** In sample games, the seedlings, counts, bars, marks,
   explanations, odds and answers are checked in place, most of them with their colors. So is rounding.
 - **The keys,** including the questions that come first, and that no key replaces a game in progress.
+  Tab and Shift-Tab release a held pair, and no key does unless it's one of those or sows a row.
 - **That dealing finishes,** that its puzzles vary, and that a number always deals the same one.

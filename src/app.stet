@@ -13,6 +13,8 @@ pub data App {
   gene: Gene = :red,
   // The pair that's being looked at, which needn't have been sown.
   cross: Cross = Cross { mother: :a, father: :b },
+  // The player named that pair by its letters, and hasn't since sown it or left it by Tab.
+  is_held: Bool = false,
   // A new pair is named by two letters. This is the first, until the second is typed.
   first_parent: Pot? = none,
   // Why the last key did nothing.
@@ -35,14 +37,23 @@ pub fn App.move_cursor(edit self, right: Int, down: Int) {
 }
 
 // The cursor stays put, so that one count after another can be tried. If the cross on show doesn't
-// involve this plant, one that does takes its place, so that the guess has a visible effect.
+// involve this plant, one that does takes its place, so that the guess has a visible effect. But a
+// held pair stays, since it's the one that the player means to sow or choose.
 pub fn App.type_guess(edit self, copies: Copies?) {
+  claim if old @is_held { @is_held and @cross == old @cross }
+
   @game.set_guess(@pot, @gene, copies)
-  if @cross.involves(@pot) { return }
+  if @is_held or @cross.involves(@pot) { return }
   if @sown_crosses().first_where(cross => cross.involves(@pot)) is some(cross) { @cross = cross }
 }
 
 pub fn App.name_parent(edit self, pot: Pot) {
+  claim if old @first_parent is some(first) and first != pot {
+    @is_held and @cross.involves(first) and @cross.involves(pot)
+  } else {
+    @is_held == old @is_held and @cross == old @cross
+  }
+
   first = @first_parent else {
     @first_parent = pot
     return
@@ -50,6 +61,7 @@ pub fn App.name_parent(edit self, pot: Pot) {
 
   if Cross.between(first, pot) is some(cross) {
     @cross = cross
+    @is_held = true
     @first_parent = none
   } else {
     @notice = "A dahlia can't pollinate itself. Press another plant's letter, or Esc."
@@ -63,6 +75,7 @@ fn App.sown_crosses(self) -> List<Cross> { Set.of(@game.garden.map(row => row.cr
 // open, that's among the ones that were sown.
 pub fn App.step_cross(edit self, step: Int) {
   @first_parent = none
+  @is_held = false
   listed = if @game.stage is :sowing { @sown_crosses() } else { crosses.all }
   if listed.is_empty() { return }
   next = if listed.find(@cross) is some(at) { at + step } else { 0 }
@@ -76,8 +89,21 @@ fn App.check_pair(edit self) -> Bool {
 }
 
 pub fn App.sow(edit self) {
+  // It sows the pair on show, and releases that just if it did.
+  claim @cross == old @cross
+  claim if @game.garden == old @game.garden {
+    @is_held == old @is_held
+  } else {
+    not @is_held and @game.garden.last()?.cross == @cross
+  }
+
   if not @check_pair() { return }
-  if @game.can_sow() { @game.sow(@cross) } else { @notice = "The garden is full." }
+  if @game.can_sow() {
+    @game.sow(@cross)
+    @is_held = false
+  } else {
+    @notice = "The garden is full."
+  }
 }
 
 pub fn App.ask_to_choose(edit self) {

@@ -180,6 +180,7 @@ test "typing a guess turns to a cross that it bears on" {
 
   // It stays put if the pair on show has the plant, or if no sown cross does.
   expect screen_after("cdscejj0").contains("C×E: not sown")
+  expect screen_after("cdscesjj0").contains("C×E: 18 seedlings")
   expect screen_after("cdsefs0").contains("E×F: 18 seedlings")
 }
 
