@@ -282,6 +282,17 @@ test "the end shows the score, the true odds and the answers" {
   expect screen_after("{open_request}fd\ry").contains("Score: 100 of 100")
 }
 
+test "a long shot scores at least 1, and a pair that can't give the flower scores 0" {
+  (pair, score, praise, odds) = each(
+    ("ae", 1, "A long shot.", "0.3%"),
+    ("ab", 0, "Maybe next year.", "0%"),
+    ("ac", 4, "A long shot.", "2.1%"),
+  )
+  screen = screen_after("{open_request}{pair}\ry")
+  expect words_from(screen, "Score:") == "{score} of 100" and screen.contains(praise)
+  expect words_from(screen, "Your odds:") == odds
+}
+
 test "nothing is chosen without a y, or while a pair is half named" {
   expect not screen_after(
     each("\ry", "{open_request}\r", "{open_request}\rn", "{open_request}d\ry")
