@@ -203,6 +203,13 @@ pub fn Game.outcome(self) -> Outcome? {
         == every other: Cross { @puzzle.odds(other) <= @puzzle.odds(outcome.choice) }
   }
 
+  // As elsewhere in the game, 0 means "can't happen".
+  claim if result is some(outcome) {
+    spec (mother, father) =
+      (@puzzle.plant(outcome.choice.mother), @puzzle.plant(outcome.choice.father))
+    (outcome.score > 0) == flowers.is_child(mother, father, @puzzle.request)
+  }
+
   :finished(choice) = @stage else return none
   odds = @puzzle.odds(choice)
   Outcome { puzzle: @puzzle, choice, score: full_marks * odds / @puzzle.best_odds }
