@@ -1,9 +1,6 @@
 # Notes
 
 ## Open questions
-- **Should a pair that can give the request ever score 0?** The score rounds down, so a pair with
-  under 1% of the best odds scores the same as one with none. About 1 puzzle in 17 has such a pair.
-  It could score 1 instead.
 - **How often may a right guess be called unlikely?** At 1 in 200 for each color and shape, it
   happens to about 1 cross in 80, or in 1 game in 11 if eight different crosses are sown. A stricter
   limit would flag fewer right guesses, and fewer wrong ones.
@@ -15,8 +12,8 @@
    fill in its blanks. So a right guess is never marked impossible.
 3. A guess that could have produced my seedlings, but only by rare luck, is labeled unlikely instead.
 4. The seedlings that I'm told to expect are the ones that my guess really gives on average.
-5. My final choice is scored on its true odds, and not on luck or on my table. Only a best pair gets
-   full marks, and some pair can always give the requested flower.
+5. My final choice is scored on its true odds, and not on luck or on my table. I score 0 only if my
+   pair can't give the requested flower, and 100 only if no pair is better. Some pair can always give it.
 6. I never get more garden than there is, and what I've grown never changes.
 7. The hidden counts stay hidden until I've chosen, and they never change during a game.
 8. Typing in my table never changes a pair that I've named and haven't since sown or left.

@@ -53,8 +53,9 @@ are rare. Those three are tested in every case, as the next section says.
   of some color or shape. Any other cross is open while either parent has a blank, and then fits.
 - **Expected seedlings.** The range for a color, a shape or a whole flower includes the odds of every
   filling, and each of its ends is the odds of some filling.
-- **The score** is the chosen pair's true odds as a percentage of the best pair's, rounded down. It's
-  100 just if no pair has better odds, and some pair can always give the requested flower.
+- **The score** is the chosen pair's true odds as a percentage of the best pair's, rounded down, but
+  at least 1 if those odds are above zero. It's 0 just if the pair can't give the requested flower, and
+  100 just if no pair has better odds. Some pair can always give that flower.
 - **The garden** never has more than eight rows of 18. Sowing adds a row whenever there's room and the
   request is sealed.
 - **A game only moves on.** It starts with an empty garden, a blank table and a sealed request. No

@@ -60,10 +60,12 @@ test "the pair on show is the one chosen, and the end shows the model's odds and
   }
 
   chosen = model_odds(outcome, choice)
-  expect screen.text().contains("Score: {100 * chosen / best} of 100")
+  score = if 0 < 100 * chosen < best { 1 } else { 100 * chosen / best }
+  expect screen.text().contains("Score: {score} of 100")
   expect screen.text().contains("Your odds: {as_percent(chosen)}")
   expect screen.text().contains("Best odds: {as_percent(best)}")
   expect screen.text().contains("Best in show!") == (chosen == best)
+  expect screen.text().contains("Maybe next year.") == (chosen == 0)
 
   right = Pot.all.sum(pot => {
     guesses.Gene.all.count(gene => state.game.guess(pot).cell(gene) == outcome.copies(pot, gene))

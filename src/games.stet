@@ -191,9 +191,10 @@ pub fn Game.outcome(self) -> Outcome? {
   claim (result is not none) == (@stage is :finished(_))
   claim if result is some(outcome) {
     spec chosen = @puzzle.odds(outcome.choice)
+    spec percent = 100 * chosen / @puzzle.best_odds
     @stage == :finished(outcome.choice)
       and outcome.puzzle == @puzzle
-      and outcome.score == 100 * chosen / @puzzle.best_odds
+      and outcome.score == if chosen > 0 and percent == 0 { 1 } else { percent }
   }
 
   // A pair gets full marks just if no other pair would have done better.
@@ -212,5 +213,6 @@ pub fn Game.outcome(self) -> Outcome? {
 
   :finished(choice) = @stage else return none
   odds = @puzzle.odds(choice)
-  Outcome { puzzle: @puzzle, choice, score: full_marks * odds / @puzzle.best_odds }
+  score = if odds == 0 { 0 } else { max(full_marks * odds / @puzzle.best_odds, 1) }
+  Outcome { puzzle: @puzzle, choice, score }
 }
