@@ -1,10 +1,5 @@
 # Notes
 
-## Open questions
-- **How often may a right guess be called unlikely?** At 1 in 200 for each color and shape, it
-  happens to about 1 cross in 80, or in 1 game in 11 if eight different crosses are sown. A stricter
-  limit would flag fewer right guesses, and fewer wrong ones.
-
 ## Rules that must always hold
 1. Every seedling gets exactly two of each parent's four copies of a gene, and any two are as likely
    as any other two.
@@ -22,7 +17,9 @@
 - A plant can't be crossed with itself, and A×B is the same cross as B×A. Rows of one cross are pooled.
 - The four genes are inherited independently of one another.
 - A guess is unlikely if, for some color or shape, a count as high as the observed one, or as low,
-  would come up less than once in 200 tries. A right guess is occasionally unlikely.
+  would come up less than once in 200 tries. A right guess now and then gets this label too, and the
+  help says so.
+- All of the help fits on 80 by 24.
 - The six parents' own flowers are shown, as a first clue. A guess that contradicts one gets ≠, and
   that never makes it impossible. Verdicts and expected ranges don't use that flower to fill in blanks.
 - Blanks get the benefit of the doubt. A cross is judged by the best way to fill them in, and is

@@ -68,6 +68,7 @@ fn help(edit state: App) {
       for verdict in Verdict.all {
         label = "{ink.verdict_symbol(verdict)} {verdict.name}".pad_end(help_indent)
         ink.line([ink.run(label, ink.verdict_style(verdict)), ink.run(meaning(verdict))])
+        if verdict is :unlikely { step("", "A right guess now and then gets this label too.") }
       }
 
       ink.line([

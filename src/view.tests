@@ -386,6 +386,19 @@ test "the help gives each mark its own meaning" {
   expect words_from(screen, "✗ impossible").starts_with("These counts couldn't give")
 }
 
+test "where the help explains unlikely, it says that a right guess can be called that" {
+  screen = screen_after("?")
+  rows = screen.lines()
+  at = rows.find_where(row => row.contains("? unlikely")) else panic("the help has that mark")
+  expect words_from(rows[at + 1], "A right guess") == "now and then gets this label too."
+}
+
+// A box that's too tall scrolls, so its first row and its last wouldn't both be seen.
+test "all of the help fits on 80 by 24" {
+  screen = screen_after("?")
+  expect screen.contains("│ You've inherited") and screen.contains("│ enter go on")
+}
+
 test "? opens the help, which takes the keys until it's closed" {
   expect screen_after("?").contains("✗ impossible") and screen_after("?").contains("go on")
   expect sown("?s").is_empty() and sown("?\rs").size == 1
