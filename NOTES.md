@@ -12,6 +12,7 @@
 6. I never get more garden than there is, and what I've grown never changes.
 7. The hidden counts stay hidden until I've chosen, and they never change during a game.
 8. Typing in my table never changes a pair that I've named and haven't since sown or left.
+9. The odds that I'm shown at the end are the true ones, and only the best pairs get a star.
 
 ## Other rules
 - A plant can't be crossed with itself, and A×B is the same cross as B×A. Rows of one cross are pooled.

@@ -56,6 +56,8 @@ are rare. Those three are tested in every case, as the next section says.
 - **The score** is the chosen pair's true odds as a percentage of the best pair's, rounded down, but
   at least 1 if those odds are above zero. It's 0 just if the pair can't give the requested flower, and
   100 just if no pair has better odds. Some pair can always give that flower.
+- **The odds at the end** that the game gives for each pair are those of its two real parents. They
+  equal the best odds just if no pair is better. Rounding them and drawing the stars is only tested.
 - **The garden** never has more than eight rows of 18. Sowing adds a row whenever there's room and the
   request is sealed.
 - **A game only moves on.** It starts with an empty garden, a blank table and a sealed request. No

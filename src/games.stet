@@ -185,7 +185,19 @@ pub fn Outcome.copies(self, pot: Pot, gene: Gene) -> Copies {
 }
 
 // The true odds that a seedling of this cross has the requested flower.
-pub fn Outcome.odds(self, cross: Cross) -> Int { @puzzle.odds(cross) }
+pub fn Outcome.odds(self, cross: Cross) -> Int {
+  claim result == flowers.flower_odds(
+    @puzzle.plant(cross.mother),
+    @puzzle.plant(cross.father),
+    @puzzle.request,
+  )
+
+  // The final list stars a pair by this comparison.
+  claim (result == @puzzle.best_odds)
+    == every other: Cross { @puzzle.odds(other) <= @puzzle.odds(cross) }
+
+  @puzzle.odds(cross)
+}
 
 pub fn Game.outcome(self) -> Outcome? {
   claim (result is not none) == (@stage is :finished(_))

@@ -293,6 +293,14 @@ test "a long shot scores at least 1, and a pair that can't give the flower score
   expect words_from(screen, "Your odds:") == odds
 }
 
+test "a second-best pair gets no star, even if its odds round to the best's" {
+  var state = App.new(382241)
+  screen = type_keys(edit state, "{open_request}bf\ry")
+  expect screen.contains("Score: 99 of 100") and screen.count("★") == 2  // One is in the heading.
+  expect words_from(screen, " B×D").starts_with("18.8% ★")
+  expect words_from(screen, " B×F") == "18.8%"
+}
+
 test "nothing is chosen without a y, or while a pair is half named" {
   expect not screen_after(
     each("\ry", "{open_request}\r", "{open_request}\rn", "{open_request}d\ry")
