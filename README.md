@@ -36,6 +36,9 @@ It needs a UTF-8 terminal of at least 80 by 24, and looks best with 256 colors.
 | Enter | Choose the pair on show for the request |
 | `n`, `?`, `q` | New puzzle (at the end), help, quit |
 
+A pair that you name stays on show until you sow it, name another or press Tab or Shift-Tab. At other
+times, typing a guess turns to a sown cross of that plant.
+
 ## What's proved
 
 The proofs are about the game's rules, and stop where the screen begins. They take as given which

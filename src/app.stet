@@ -48,6 +48,7 @@ pub fn App.type_guess(edit self, copies: Copies?) {
 }
 
 pub fn App.name_parent(edit self, pot: Pot) {
+  claim if old @first_parent is none { @first_parent == pot }
   claim if old @first_parent is some(first) and first != pot {
     @is_held and @cross.involves(first) and @cross.involves(pot)
   } else {
