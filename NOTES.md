@@ -13,6 +13,10 @@
 7. The hidden counts stay hidden until I've chosen, and they never change during a game.
 8. Typing in my table never changes a pair that I've named and haven't since sown or left.
 9. The odds that I'm shown at the end are the true ones, and only the best pairs get a star.
+10. However unlucky my seedlings were, the notebook never rules out a true count, and true counts never
+    stand as `impossible` or `≠`.
+11. Until I've chosen, pages and standings depend only on what I've seen and typed.
+12. Until I've chosen, I never see more than three plants' pages.
 
 ## Other rules
 - A plant can't be crossed with itself, and A×B is the same cross as B×A. Rows of one cross are pooled.
@@ -29,6 +33,26 @@
   tenth if it starts between 0 and 1. An expected count or a pair's odds is shown as 0 only if it
   can't happen, and otherwise as at least "<0.1". So a range starts at 0 only if some filling rules
   that flower out.
+- A full table's weight is the chance that it would give exactly the seedlings in my garden, and zero
+  if any plant would bloom differently. My guesses, the request and the rules for dealing don't count.
+  Colors and shapes are weighed separately.
+- Colors and Shapes each have a standing, which is on the board at every stage. It's the first that
+  applies of `unfinished`, `impossible` (for a seedling), `≠` (for a plant's own flower), and N: the
+  greatest weight divided by mine, to the nearest whole number. N shows as `best` if it's 1, and from
+  1,000 it's then rounded down to a power of ten. A standing never says which cell to change.
+- A count's chance is its tables' share of all weight, to the nearest percent. It's `100%` only if
+  every other count is ruled out, and otherwise stops at `>99%` and `<1%`. Exact halves, here and in N,
+  may round either way.
+- A count with no weight shows `≠` if the plant's own flower rules it out. Otherwise it names a cross
+  whose seedlings, with its two parents' flowers, do. That's the first of them to have been sown, with
+  all of its rows pooled, even if it took a later row to rule the count out.
+- A new page asks first and says how many are left, and saying no costs nothing. One that I've read
+  reopens without asking, up to date. After three, `w` on another plant only names those three. A new
+  puzzle gives me three again.
+- After the final choice, `w` opens A's page wherever the cursor was, and up and down (or `k` and `j`)
+  turn through all six. A page has my guess in brackets, and by then a ✓ on each true count.
+- A page closes as the help does, and reading one changes nothing else. It isn't work to lose, so
+  quitting a game that has pages but no seedlings doesn't ask.
 - A pair that's named by its two letters is held on show until a row of it is sown, another is named,
   or Tab or Shift-Tab is pressed. That's so whether or not it was sown before, and both before and
   after the request is opened. A first letter that's taken back, or an `s` that sows nothing, doesn't
