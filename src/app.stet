@@ -44,7 +44,9 @@ pub fn App.type_guess(edit self, copies: Copies?) {
 
   @game.set_guess(@pot, @gene, copies)
   if @is_held or @cross.involves(@pot) { return }
-  if @sown_crosses().first_where(cross => cross.involves(@pot)) is some(cross) { @cross = cross }
+  if @game.sown_crosses().first_where(cross => cross.involves(@pot)) is some(cross) {
+    @cross = cross
+  }
 }
 
 pub fn App.name_parent(edit self, pot: Pot) {
@@ -69,15 +71,12 @@ pub fn App.name_parent(edit self, pot: Pot) {
   }
 }
 
-// The crosses in the garden, once each, in the order that they were first sown.
-fn App.sown_crosses(self) -> List<Cross> { Set.of(@game.garden.map(row => row.cross)).keys() }
-
 // Looks at the next pair if `step` is 1, and the previous one if it's -1. Until the request is
 // open, that's among the ones that were sown.
 pub fn App.step_cross(edit self, step: Int) {
   @first_parent = none
   @is_held = false
-  listed = if @game.stage is :sowing { @sown_crosses() } else { crosses.all }
+  listed = if @game.stage is :sowing { @game.sown_crosses() } else { crosses.all }
   if listed.is_empty() { return }
   next = if listed.find(@cross) is some(at) { at + step } else { 0 }
   @cross = listed[next.floor_mod(listed.size)]

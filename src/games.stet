@@ -1,7 +1,9 @@
 // One game, from the first cross to the final choice. This is the only module that holds the hidden
 // counts during play.
+import arrays
 import random { Rng }
 import ./crosses { Cross, Pot }
+import ./evidence { Brood, Evidence }
 import ./flowers { Flower, Plant }
 import ./genes { Copies }
 import ./guesses { Gene, Guess, is_blank_or }
@@ -124,6 +126,17 @@ pub fn Game.seedlings(self, cross: Cross) -> List<Flower> {
   }
 
   @garden.filter(row => row.cross == cross).flat_map(row => row.seedlings)
+}
+
+// The crosses in the garden, once each, in the order that they were first sown.
+pub fn Game.sown_crosses(self) -> List<Cross> { Set.of(@garden.map(row => row.cross)).keys() }
+
+// All that the player has seen of the plants.
+pub fn Game.evidence(self) -> Evidence {
+  Evidence {
+    blooms: arrays.map(Pot.all, pot => @bloom(pot)),
+    broods: @sown_crosses().map(cross => Brood { cross, seedlings: @seedlings(cross) }),
+  }
 }
 
 // Each cell of this plant's row of the table is either blank or right. This doesn't use `allows`,

@@ -54,6 +54,17 @@ test "a cross's rows are pooled, and no other's" {
   expect game.seedlings(b_c).is_empty()
 }
 
+test "the evidence has each plant's flower, and the pooled crosses in the order first sown" {
+  var game = Game.new(1)
+  for cross in [b_c, a_b, b_c] { game.sow(cross) }
+  seen = game.evidence()
+  expect Pot.all.all(pot => seen.blooms[Int(pot)] == game.puzzle.plant(pot).flower())
+  expect seen.broods == [
+    Brood { cross: b_c, seedlings: game.garden[0].seedlings + game.garden[2].seedlings },
+    Brood { cross: a_b, seedlings: game.garden[1].seedlings },
+  ]
+}
+
 test "a cross's seedlings turn up at its true odds, in every place of every row" {
   // Each place has an even chance of pink. In 400 games, its count's standard deviation is 10.
   var pink = [0; 144], pink_neighbors = 0

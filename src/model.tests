@@ -1,7 +1,8 @@
-// A slow model of breeding, for the tests. It lays out each parent's four slots and tries every
-// draw, and it shares no logic with the program.
+// A slow model of breeding and of weighing, for the tests. It lays out each parent's four slots and
+// tries every draw, and it shares no logic with the program.
 import big { Integer }
-import ./flowers { Dose, Flower, Form }
+import ./evidence { Evidence }
+import ./flowers { Dose, Flower, Form, Trait }
 
 pub const all_flowers = [Form.white, :yellow, :pink, :orange, :crimson].flat_map(color => {
   [Form.flat, :ruffled, :spiky, :pompon].map(shape => Flower { color, shape })
@@ -64,4 +65,62 @@ pub fn rare_counts(total: Size, odds: Int) -> List<Bool> {
   }
 
   rare
+}
+
+pub fn blooms_as(dose: Dose, flower: Flower, of: Trait) -> Bool {
+  match of {
+    :color => color(dose.upper, dose.lower) == flower.color
+    :shape => shape(dose.upper, dose.lower) == flower.shape
+  }
+}
+
+// Every dose with which a plant has this flower.
+pub fn doses_for(flower: Flower, of: Trait) -> List<Dose> {
+  List
+    .filled_by(25, at => Dose { upper: at % 5, lower: at / 5 })
+    .filter(dose => blooms_as(dose, flower, of))
+}
+
+// The chance of just these seedlings, one after another, times 1,296 for each of them.
+pub fn chance_of(seedlings: [Flower], mother: Dose, father: Dose, of: Trait) -> Integer {
+  var odds = Map<Form, Int>(), chance = Integer.from_int(1)
+  for flower in seedlings {
+    form = if of == :color { flower.color } else { flower.shape }
+    chance = chance.mul_int(odds.get_or_insert_by(form, () => seedlings_with(mother, father, form)))
+  }
+
+  chance
+}
+
+pub data Table { doses: List<Dose>, weight: Integer }
+
+// One trait's tables in which every plant blooms as it does, with their exact weights, even if 0.
+pub fn tables(seen: Evidence, of: Trait) -> List<Table> {
+  var found: List<Table> = [Table { doses: [], weight: Integer.from_int(1) }]
+  for flower in seen.blooms {
+    doses = doses_for(flower, of)
+    found =
+      found.flat_map(start => doses.map(dose => Table { ..start, doses: start.doses + [dose] }))
+  }
+
+  for brood in seen.broods {
+    var known = Map<(Dose, Dose), Integer>()
+    for edit one in found {
+      (hers, his) = (one.doses[Int(brood.cross.mother)], one.doses[Int(brood.cross.father)])
+      one.weight = one.weight.mul(
+        known.get_or_insert_by((hers, his), () => chance_of(brood.seedlings, hers, his, of))
+      )
+    }
+  }
+
+  found
+}
+
+pub fn greatest_weight(all: [Table]) -> Integer {
+  var greatest = Integer.from_int(0)
+  for one in all {
+    if one.weight.compare(greatest) > 0 { greatest = one.weight }
+  }
+
+  greatest
 }

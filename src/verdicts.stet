@@ -74,7 +74,7 @@ fn is_rare(count: Size, total: Size, odds: Int) -> Bool {
   min(at_most, at_least) < 1.0 / F64(rarity)
 }
 
-fn could_produce(mother: Dose, father: Dose, forms: [Form], seen: [Flower]) -> Bool {
+pub fn could_produce(mother: Dose, father: Dose, forms: [Form], seen: [Flower]) -> Bool {
   claim result == explains(mother, father, forms, seen)
 
   forms.all(
