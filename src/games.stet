@@ -4,10 +4,11 @@ import arrays
 import random { Rng }
 import ./crosses { Cross, Pot }
 import ./evidence { Brood, Evidence }
-import ./flowers { Flower, Plant }
+import ./flowers { Flower, Plant, Trait }
 import ./genes { Copies }
 import ./guesses { Gene, Guess, is_blank_or }
 import ./puzzles { Puzzle }
+import ./standings { Standing }
 import ./verdicts { Verdict }
 
 pub const garden_rows = 8
@@ -155,6 +156,8 @@ pub fn Game.verdict(self, cross: Cross) -> Verdict {
 
   verdicts.judge(@guess(cross.mother), @guess(cross.father), @seedlings(cross))
 }
+
+pub fn Game.standing(self, of: Trait) -> Standing { standings.judge(@evidence(), @guesses, of) }
 
 pub fn Game.open_request(edit self) {
   claim @stage == if old @stage is :sowing { Stage.choosing } else { old @stage }

@@ -3,6 +3,7 @@
 import big { Integer }
 import ./evidence { Evidence }
 import ./flowers { Dose, Flower, Form, Trait }
+import ./standings { Standing }
 
 pub const all_flowers = [Form.white, :yellow, :pink, :orange, :crimson].flat_map(color => {
   [Form.flat, :ruffled, :spiky, :pompon].map(shape => Flower { color, shape })
@@ -123,4 +124,29 @@ pub fn greatest_weight(all: [Table]) -> Integer {
   }
 
   greatest
+}
+
+// The standing of a table that has no blanks, given the greatest weight that any has.
+pub fn standing(seen: Evidence, doses: [Dose], of: Trait, greatest: Integer) -> Standing {
+  var weight = Integer.from_int(1)
+  for brood in seen.broods {
+    (hers, his) = (doses[Int(brood.cross.mother)], doses[Int(brood.cross.father)])
+    weight = weight.mul(chance_of(brood.seedlings, hers, his, of))
+  }
+
+  if weight.is_zero() { return :impossible }
+  for pot, dose in doses {
+    if not blooms_as(dose, seen.blooms[pot], of) { return :blooms_differently }
+  }
+
+  times = greatest.div_rounded(weight, :half_up) else panic("the weight isn't 0")
+  for small in 1..=999 {
+    if times == Integer.from_int(small) {
+      return if small == 1 { :best } else { :worse(small) }
+    }
+  }
+
+  var power = 3
+  while Integer.from_int(10).pow(power + 1).compare(times) <= 0 { power += 1 }
+  :far_worse(power)
 }
