@@ -50,7 +50,9 @@ table meaning(verdict: Verdict) -> Str {
 }
 
 fn help(edit state: App) {
-  ui.dialog("help", "What the Seedlings Reveal", width: :fixed(76), gap: 1, () => {
+  // The help is tall enough to cover the board's heading, so it repeats the puzzle's number.
+  title = "What the Seedlings Reveal: puzzle {state.game.number}"
+  ui.dialog("help", title, width: :fixed(76), gap: 1, () => {
     ui.text(
       "You've inherited six unlabeled dahlias, A to F. Each has 0 to 4 copies of four genes. "
         + "A plant has four slots for a gene, and a seedling gets two of each parent's, at random. "
@@ -75,9 +77,12 @@ fn help(edit state: App) {
         ink.run("≠".pad_end(help_indent), ink.warning),
         ink.run("The plant itself would bloom differently."),
       ])
-    })
 
-    close_keys(edit state)
+      step("Standing", "Colors and Shapes are each best, or like 38× worse if the")
+      step("", "best counts are 38 times as likely to give your garden.")
+      step("", "The true counts aren't always the best ones.")
+      close_keys(edit state)
+    })
   })
 }
 

@@ -112,3 +112,9 @@ pub fn sample_game(seed: Size) -> App {
 
   state
 }
+
+// In puzzle 1, these keys sow the eight rows of the ticket on standings and the notebook.
+pub const eight_rows = "abscdsefsbcsdesafsacsdfs"
+
+// These type the true table of puzzle 1, and leave the cursor back on A's Red.
+pub const true_table = "4l3l2l1lj2l4l1l4lj0l2l3l4lj0l0l0l4lj2l2l2l1lj3l1l3l1lj"

@@ -6,8 +6,12 @@ import ./crosses { Pot }
 import ./genes { Copies }
 import ./guesses { Gene }
 import ./ink { line, muted, run, strong }
+import ./standings { Standing }
 
 const bloom_width = 17
+
+// Half of the table's bottom border. The longest standing is like " Colors 10^100× worse".
+const standing_width = 21
 
 fn cell_width(gene: Gene) -> Size { max(gene.title.size + 1, 5) }
 
@@ -22,7 +26,34 @@ pub fn guess_table(state: App) {
     titles = Gene.all.map(gene => run(ink.centered(gene.title, cell_width(gene)), strong))
     line([run("  blooms".pad_end(2 + bloom_width), muted)] + titles)
     for pot in Pot.all { line(plant_row(state, pot)) }
+
+    // The screen has no row to spare, so these are written over the panel's bottom border.
+    ui.overlay(
+      :below,
+      () => line(standing_row(state.game.standing(:color), state.game.standing(:shape))),
+    )
   })
+}
+
+fn standing_row(color: Standing, shape: Standing) -> List<Run> {
+  colors = standing_label("Colors", color)
+  spare = standing_width - colors.sum(part => part.text.char_count())
+  border = if spare > 0 { " " + "─".repeat(spare - 1) } else { "" }
+  colors + [run(border)] + standing_label("Shapes", shape) + [run(" ")]
+}
+
+fn standing_label(title: Str, standing: Standing) -> List<Run> {
+  [
+    run(" {title} ", strong),
+    match standing {
+      :unfinished => run("unfinished", muted)
+      :impossible => run("impossible", ink.verdict_style(:impossible))
+      :blooms_differently => run("≠", ink.warning)
+      :best => run("best", ink.verdict_style(:fits))
+      :worse(times) => run("{times}× worse")
+      :far_worse(power) => run("10^{power}× worse")
+    },
+  ]
 }
 
 fn plant_row(state: App, pot: Pot) -> List<Run> {

@@ -46,3 +46,50 @@ test "the answers show right guesses in green, and the others in red beside the 
     }
   }
 }
+
+// The table's bottom border, without the lines.
+fn standings_after(keys: Str, size: (Int, Int) = (80, 24)) -> Text {
+  var state = App.new(1)
+  (left, top) = ((size.0 - 80) / 2, (size.1 - 24) / 2)
+  border = strip(screens.type_keys(edit state, keys, size), top + 9, left, left + 45)
+  expect border.text.starts_with("╰") and border.text.ends_with("╯")
+  border.text.replace("╰", "").replace("╯", "").replace("─", "").words().list().join(" ")
+}
+
+test "both standings start unfinished, on a terminal of any size" {
+  expect standings_after("", each((80, 24), (81, 25), (200, 100)))
+    == "Colors unfinished Shapes unfinished"
+}
+
+test "the standings follow each change to the table" {
+  (change, colors) = each(
+    ("", "38× worse"),
+    ("l4", "8× worse"),
+    ("3", "10^5× worse"),
+    ("2", "≠"),
+    ("0", "impossible"),
+    (" ", "unfinished"),
+    ("jl3j3", "best"),
+  )
+  expect standings_after(screens.eight_rows + screens.true_table + change)
+    == "Colors {colors} Shapes best"
+}
+
+test "a table can be far worse than the best, though every row fits" {
+  var state = App.new(1)
+  screen = screens.type_keys(edit state, screens.eight_rows + screens.true_table + "3").text()
+  expect screen.count("✓ fits") == 8 and screen.contains("10^5× worse")
+}
+
+test "the standings follow the garden, and stay after the request and the final choice" {
+  expect standings_after(screens.true_table) == "Colors best Shapes best"
+  expect standings_after(screens.true_table + screens.eight_rows + each("", "ry\r", "ry\r\ry"))
+    == "Colors 38× worse Shapes best"
+}
+
+test "the longest standings fit between the table's corners" {
+  // No seedling's odds are below 1 in 1,296, and 1,296 to the power of 144 is below 10^449.
+  expect standing_row(:far_worse(448), :far_worse(448)).map(part => part.text).join("")
+    == " Colors 10^448× worse Shapes 10^448× worse "
+  expect standing_row(:far_worse(448), :far_worse(448)).sum(part => part.text.char_count()) == 43
+}

@@ -401,6 +401,13 @@ test "where the help explains unlikely, it says that a right guess can be called
   expect words_from(rows[at + 1], "A right guess") == "now and then gets this label too."
 }
 
+test "the help explains the standing, and says that the truth needn't be best" {
+  screen = screen_after("?")
+  expect words_from(screen, "Standing").starts_with("Colors and Shapes are each best, or like 38×")
+  expect screen.contains("best counts are 38 times as likely to give your garden.")
+  expect screen.contains("The true counts aren't always the best ones.")
+}
+
 // A box that's too tall scrolls, so its first row and its last wouldn't both be seen.
 test "all of the help fits on 80 by 24" {
   screen = screen_after("?")
