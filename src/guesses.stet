@@ -3,11 +3,19 @@ import ./flowers { Dose, Flower, Form, Plant, Trait }
 import ./genes { Copies }
 
 // The table's columns.
-pub table Gene | title: Str {
-  red          | "Red"
-  yellow       | "Yellow"
-  ball         | "Ball"
-  curl         | "Curl"
+pub table Gene | title: Str | of: Trait {
+  red          | "Red"      | :color
+  yellow       | "Yellow"   | :color
+  ball         | "Ball"     | :shape
+  curl         | "Curl"     | :shape
+}
+
+// This gene's count, in a dose of its own trait.
+pub fn Gene.copies_in(self, dose: Dose) -> Copies {
+  match self {
+    :red | :ball => dose.upper
+    :yellow | :curl => dose.lower
+  }
 }
 
 pub data DoseGuess { upper: Copies? = none, lower: Copies? = none }

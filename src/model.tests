@@ -3,6 +3,7 @@
 import big { Integer }
 import ./evidence { Evidence }
 import ./flowers { Dose, Flower, Form, Trait }
+import ./notebook { Chance }
 import ./standings { Standing }
 
 pub const all_flowers = [Form.white, :yellow, :pink, :orange, :crimson].flat_map(color => {
@@ -149,4 +150,46 @@ pub fn standing(seen: Evidence, doses: [Dose], of: Trait, greatest: Integer) -> 
   var power = 3
   while Integer.from_int(10).pow(power + 1).compare(times) <= 0 { power += 1 }
   :far_worse(power)
+}
+
+fn total_weight(all: [Table]) -> Integer {
+  var total = Integer.from_int(0)
+  for one in all { total = total.add(one.weight) }
+  total
+}
+
+// What a page may show for one count of a trait's upper or lower gene, given `all` of its tables.
+// There are two answers only if the chance is an exact half.
+pub fn chances(
+  seen: Evidence,
+  all: [Table],
+  of: Trait,
+  pot: Int,
+  is_upper: Bool,
+  copies: Int,
+) -> List<Chance> {
+  having =
+    all.filter(one => copies == if is_upper { one.doses[pot].upper } else { one.doses[pot].lower })
+  if having.is_empty() { return [:ruled_out(:own_flower)] }
+
+  (part, whole) = (total_weight(having), total_weight(all))
+  if part == whole { return [:certain] }
+  if part.is_zero() {
+    for brood in seen.broods {
+      parents = Set.of(
+        having.map(one => (one.doses[Int(brood.cross.mother)], one.doses[Int(brood.cross.father)]))
+      )
+      if parents.all(((hers, his)) => chance_of(brood.seedlings, hers, his, of).is_zero()) {
+        return [:ruled_out(:seedlings(brood.cross))]
+      }
+    }
+
+    panic("no one cross rules this count out")
+  }
+
+  // It's within half a percent.
+  List
+    .filled_by(101, percent => percent)
+    .filter(percent => part.mul_int(200).sub(whole.mul_int(2 * percent)).abs().compare(whole) <= 0)
+    .map(percent => Chance.percent(percent))
 }
