@@ -7,6 +7,7 @@ import ./evidence { Brood, Evidence }
 import ./flowers { Flower, Plant, Trait }
 import ./genes { Copies }
 import ./guesses { Gene, Guess, is_blank_or }
+import ./notebook { Page }
 import ./puzzles { Puzzle }
 import ./standings { Standing }
 import ./verdicts { Verdict }
@@ -17,6 +18,9 @@ pub const garden_rows = 8
 pub const row_size = 18
 
 pub const full_marks = 100
+
+// How many plants' pages may be read before the final choice.
+pub const page_limit = 3
 
 pub data Row { cross: Cross, seedlings: List<Flower> }
 
@@ -30,6 +34,7 @@ pub type Game {
   pub readonly stage: Stage = :sowing,
   pub readonly garden: List<Row> = [],
   pub readonly guesses: [Guess; 6] = [Guess {}; 6],
+  pub readonly pages_read: List<Pot> = [],
 }
   // The claims spell out the garden's size, so that a change to a constant can't pass unnoticed.
   claim @garden.size <= 8
@@ -158,6 +163,21 @@ pub fn Game.verdict(self, cross: Cross) -> Verdict {
 }
 
 pub fn Game.standing(self, of: Trait) -> Standing { standings.judge(@evidence(), @guesses, of) }
+
+pub fn Game.pages_left(self) -> Int { page_limit - @pages_read.size }
+
+// Every page is free once the answers are out.
+pub fn Game.may_see_page(self, pot: Pot) -> Bool { @stage is :finished(_) or @pages_read.has(pot) }
+
+// Spends a page on this plant, if that's needed and there's one left.
+pub fn Game.read_page(edit self, pot: Pot) {
+  if not @may_see_page(pot) and @pages_left() > 0 { @pages_read.push(pot) }
+}
+
+// It's worked out afresh each time, so it's always up to date.
+pub fn Game.page(self, pot: Pot) -> Page? {
+  if @may_see_page(pot) { notebook.page(@evidence(), pot) } else { none }
+}
 
 pub fn Game.open_request(edit self) {
   claim @stage == if old @stage is :sowing { Stage.choosing } else { old @stage }

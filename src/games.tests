@@ -101,6 +101,22 @@ test "the stages come in order, and each just once" {
   expect game.outcome()?.choice == a_b and game.guess(:a).cell(:red) == 2
 }
 
+test "three plants' pages can be read until the final choice, and then all six" {
+  var game = Game.new(1)
+  expect Pot.all.all(pot => game.page(pot) is none) and game.pages_left() == 3
+
+  // Reading a page again costs nothing, and opening the request gives none back.
+  for pot in [Pot.e, :e, :b] { game.read_page(pot) }
+  game.open_request()
+  expect game.pages_left() == 1
+  for pot in [Pot.b, :f, :a] { game.read_page(pot) }
+  expect Pot.all.filter(pot => game.page(pot) is not none) == [Pot.b, :e, :f]
+  expect game.pages_left() == 0
+
+  game.choose(a_b)
+  expect Pot.all.all(pot => game.page(pot) is not none)
+}
+
 test "a number deals the same game each time" {
   var first = Game.new(7), second = Game.new(7)
   first.sow(a_b)
