@@ -4,7 +4,7 @@ import ./games { Game }
 import ./genes { Copies }
 import ./guesses { Gene }
 
-pub type Dialog = help | open_request | request | choose | quit
+pub type Dialog = help | open_request | request | choose | quit | open_page(Pot) | page(Pot)
 
 pub data App {
   game: Game,
@@ -108,6 +108,21 @@ pub fn App.sow(edit self) {
 
 pub fn App.ask_to_choose(edit self) {
   if @check_pair() { @dialog = :choose }
+}
+
+// Turns to the page of the cursor's plant, asks first if that would spend one, or says why it
+// can't.
+pub fn App.open_notebook(edit self) {
+  if @game.may_see_page(@pot) {
+    @dialog = :page(@pot)
+  } else if @game.pages_left() > 0 {
+    @dialog = :open_page(@pot)
+  } else {
+    letters = Pot.all.filter(pot => @game.may_see_page(pot)).map(pot => "{pot.letter}")
+    last = letters.size - 1
+    @notice =
+      "You've read your {games.page_limit} pages: {letters[..last].join(", ")} and {letters[last]}."
+  }
 }
 
 pub fn App.has_work_to_lose(self) -> Bool {

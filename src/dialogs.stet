@@ -1,8 +1,10 @@
 // The boxes that open over the board, each with its own keys.
 import extra/term_ui as ui
 import ./app { App, Dialog }
+import ./crosses { Pot }
 import ./games
 import ./ink
+import ./page_panel
 import ./portraits
 import ./verdicts { Verdict }
 
@@ -39,6 +41,17 @@ pub fn show(edit state: App, dialog: Dialog) {
       }
     }
     :quit => if confirm(edit state, "Quit?", "This game isn't saved.") { ui.quit() }
+    :open_page(pot) => {
+      if confirm(
+        edit state,
+        "Read {pot.letter}'s page?",
+        "You have {state.game.pages_left().with_noun("page", "pages")} left in this game. Once you've read one, you can reopen it for free.",
+      ) {
+        state.game.read_page(pot)
+        state.dialog = :page(pot)
+      }
+    }
+    :page(pot) => page(edit state, pot)
   }
 }
 
@@ -64,6 +77,7 @@ fn help(edit state: App) {
       step("3. Compare", "Tab goes through your crosses. Look for a mirror image.")
       step("4. Choose", "Press r to stop sowing and see which flower is wanted,")
       step("", "then pick its parents. You're scored on their true odds.")
+      step("Notebook", "Press w for a plant's chances. You may read {games.page_limit} plants.")
     })
 
     ui.column(() => {
@@ -102,6 +116,13 @@ fn request(edit state: App) {
         close_keys(edit state)
       })
     })
+  })
+}
+
+fn page(edit state: App, pot: Pot) {
+  ui.dialog("page", "Notebook: the chance of each count", width: :fixed(52), gap: 1, () => {
+    page_panel.show(state.game, pot)
+    close_keys(edit state)
   })
 }
 

@@ -182,7 +182,18 @@ test "no one count, nor a sealed request, changes the screen before the final ch
   set_time_limit(120s)
   var state = App.new(1)
   if each(false, true) { fill_in_the_truth(edit state.game) }
-  keys = each("", "?", "scds", "scdsr", "scdsq", "scdsry", "scdsry\r", "scdsry\ref\r")
+  keys = each(
+    "",
+    "?",
+    "scds",
+    "scdsr",
+    "scdsq",
+    "scdsry",
+    "scdsry\r",
+    "scdsry\ref\r",
+    "scdswy",
+    "scdsry\rjjwy",
+  )
   screen = screens.type_keys(edit state, keys).runs()
 
   var twins = model.all_flowers.filter_map(request => state.game.twin(state.game.plants(), request))

@@ -101,7 +101,7 @@ pub table verdict_style(verdict: Verdict) -> Style {
   :impossible => Style { color: :red, bold: true }
 }
 
-// Draws a row that lists keys and what they do.
+// Draws a row that lists keys and what they do. The longest only has room for single spaces.
 pub fn key_line(keys: [(Str, Str)]) {
-  line(keys.flat_map(((key, action)) => [run(" {key} ", strong), run("{action} ", muted)]))
+  line(keys.flat_map(((key, action)) => [run(" {key} ", strong), run(action, muted)]))
 }

@@ -114,8 +114,8 @@ fn status(state: App) -> Run {
 fn listed_keys(stage: Stage) -> List<(Str, Str)> {
   editing: List<(Str, Str)> = [("←↑↓→", "move"), ("0-4", "guess"), ("a-f", "pair"), ("Tab", "next")]
   match stage {
-    :sowing => editing + [("s", "sow"), ("r", "request")]
-    :choosing => editing + [("Enter", "choose")]
+    :sowing => editing + [("s", "sow"), ("r", "request"), ("w", "notebook")]
+    :choosing => editing + [("Enter", "choose"), ("w", "notebook")]
     :finished(_) => [("n", "new puzzle")]
   }
 }
@@ -124,6 +124,7 @@ fn stage_keys(edit state: App) {
   if state.game.stage is not :finished(_) {
     table_keys(edit state)
     cross_keys(edit state)
+    if ui.is_pressed(:char('w')) { state.open_notebook() }
   }
 
   match state.game.stage {

@@ -213,7 +213,7 @@ test "a named pair stays until a key sows it, names another or leaves it by Tab,
   var before = App.new(1)
   garden = "abscdscesefs" + each("", "ssss", open_request)
   named = each(Cross { mother: :c, father: :e }, Cross { mother: :d, father: :f })
-  waiting = each("", "c", "?", "q", "r", "\r")
+  waiting = each("", "c", "?", "q", "r", "\r", "w", "wy")
   _ = type_keys(edit before, "{garden}{named.mother.letter}{named.father.letter}{waiting}")
   for key in screens.active_keys(edit before) {
     var state = copy before, wanted = named
@@ -346,7 +346,7 @@ test "no key loses what was grown, and each step that can't be undone is asked a
   set_time_limit(120s)
   var before = App.new(1)
   start = each("", "scds", "ssssssss", "s{open_request}")
-  _ = type_keys(edit before, start + each("", "e", "?", "q", "r", "ry", "\r"))
+  _ = type_keys(edit before, start + each("", "e", "?", "q", "r", "ry", "\r", "w", "wy"))
   puzzle = screens.answers(before.game).puzzle
   for key in screens.active_keys(edit before) {
     var state = copy before
@@ -365,6 +365,13 @@ test "no key loses what was grown, and each step that can't be undone is asked a
       (some(:choose), :key(:char('y'), _)) => :finished(before.cross)
       else => before.game.stage
     }
+
+    spent: List<Pot> = match (before.dialog, key) {
+      (some(:open_page(pot)), :key(:char('y'), _)) => [pot]
+      else => []
+    }
+
+    expect state.game.pages_read == before.game.pages_read + spent
   }
 }
 
@@ -377,12 +384,13 @@ test "the same sowings give the same seedlings, whatever is typed between them" 
 
 test "on a small terminal, no key changes the game, whatever box was open" {
   var state = App.new(1)
-  _ = type_keys(edit state, each("s", "sr", "sry\r", "sry\r\r", "sry\r\ry"))
+  _ = type_keys(edit state, each("s", "sw", "sr", "sry\r", "sry\r\r", "sry\r\ry"))
   before = copy state.game
-  for keys in ["3", "cd", "s", "\t", "y", "r", "\r", "y", "n", " ", "?", "\x1b"] {
+  for keys in ["3", "cd", "s", "\t", "y", "w", "y", "r", "\r", "y", "n", " ", "?", "\x1b"] {
     expect type_keys(edit state, keys, (79, 24)).contains("Please enlarge")
     expect (state.game.number, state.game.stage) == (before.number, before.stage)
     expect state.game.garden == before.garden and state.game.guesses == before.guesses
+    expect state.game.pages_read == before.pages_read
   }
 }
 

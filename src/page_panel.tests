@@ -1,0 +1,144 @@
+// The notebook, as it's seen and used on the screen. Each game is of puzzle 1.
+import ./app { App }
+import ./screens { eight_rows }
+
+fn screen_after(keys: Str) -> Text {
+  var state = App.new(1)
+  screens.type_keys(edit state, keys).text()
+}
+
+// The rows inside the page's box, with single spaces, or none of them if no page is open.
+fn page_rows(screen: Str) -> List<Text> {
+  rows = screen.lines()
+  top = rows.find_where(row => row.contains("╭ Notebook")) else return []
+  left = rows[top].cut_text("╭ Notebook").0.char_count()
+  var found = List<Text>()
+  for row in rows[top + 1..] {
+    chars = row.char_list()
+    if chars[left] == '╰' { break }
+    inside = chars[left + 1..].map(char => "{char}").join("")
+    found.push(inside.cut_text("│").0.words().list().join(" "))
+  }
+
+  found
+}
+
+fn heading_after(keys: Str) -> Text? { page_rows(screen_after(keys)).first() }
+
+// The four genes' lines.
+fn page_after(keys: Str) -> List<Text> { copy page_rows(screen_after(keys))[3..7] }
+
+test "a new page asks first, and saying no costs nothing" {
+  expect screen_after("w").contains("Read A's page?") and heading_after("w") is none
+  refused = each("wn", "w\x1b")
+  expect screen_after(refused) == screen_after("")
+  expect screen_after(refused + "w").contains("You have 3 pages left")
+  expect screen_after("wy\rjw").contains("Read B's page?")
+  expect screen_after("wy\rjw").contains("You have 2 pages left")
+  expect screen_after("wy\rjwy\rjw").contains("You have 1 page left")
+}
+
+test "before anything is sown, a page goes by the plant's own flower" {
+  expect page_rows(screen_after("wnwy"))[..7] == [
+    "A ✿ crimson flat",
+    "",
+    "copies 0 1 2 3 4",
+    "Red ≠ ≠ ≠ 50% 50%",
+    "Yellow 20% 20% 20% 20% 20%",
+    "Ball 33% 33% 33% ≠ ≠",
+    "Curl 50% 50% ≠ ≠ ≠",
+  ]
+}
+
+test "a page reopens without asking, up to date, even from a cross that the plant isn't in" {
+  expect page_after("wnwy\rabsw") == [
+    "Red ≠ ≠ ≠ 6% 94%",
+    "Yellow 10% 14% 20% 27% 29%",
+    "Ball ✗A×B 15% 85% ≠ ≠",
+    "Curl ✗A×B 100% ≠ ≠ ≠",
+  ]
+  expect page_after("wnwy\rabsw\rbdsw")[1..3]
+    == ["Yellow 20% 20% 20% 20% 20%", "Ball ✗A×B 13% 87% ≠ ≠"]
+}
+
+test "a count that's all but certain isn't 100%, and its rival isn't 0%" {
+  page = page_after("abs".repeat(8) + "wy")
+  expect page[0] == "Red ≠ ≠ ≠ <1% >99%" and page[2] == "Ball ✗A×B 50% 50% ≠ ≠"
+}
+
+test "a full garden's page is the same after any guess, and after the request is opened" {
+  guess = each("", "4l0l1l2l", screens.true_table)
+  page = page_after("{eight_rows}jj{guess}{each("", "ry\r")}wy")
+  expect page.map(row => row.replace("[", "").replace("]", "")) == [
+    "Red 100% ≠ ≠ ≠ ≠",
+    "Yellow ≠ ≠ 4% 96% ✗C×D",
+    "Ball ≠ ≠ ≠ >99% <1%",
+    "Curl ✗C×D ✗A×C <1% 33% 67%",
+  ]
+}
+
+test "my guess is marked, even if it's ruled out, and a blank marks nothing" {
+  expect page_after("{eight_rows}3jj0l4ll3wy") == [
+    "Red [100%] ≠ ≠ ≠ ≠",
+    "Yellow ≠ ≠ 4% 96% [✗C×D]",
+    "Ball ≠ ≠ ≠ >99% <1%",
+    "Curl ✗C×D ✗A×C <1% [33%] 67%",
+  ]
+}
+
+// These read the pages of A, B and C, and leave the cursor on D.
+const three_pages = "wy\rjwy\rjwy\rj"
+
+test "after three pages, another plant's doesn't open, and I'm told which I've read" {
+  start = three_pages + each("", "ry\r")
+  expect screen_after(start + "w").contains("You've read your 3 pages: A, B and C.")
+  expect heading_after(start + each("w", "wy")) is none
+  expect heading_after(start + "wkkw") == "B ✶ orange spiky"
+  expect screen_after("kwy\rkkwy\rkkwy\rkw").contains("You've read your 3 pages: B, D and F.")
+}
+
+test "a page closes as the help does, and no other key does anything on it" {
+  var page = App.new(1)
+  start = each("", "s")
+  _ = screens.type_keys(edit page, start + "wy")
+  help = App { ..page, dialog: :help }
+  var listening = copy help
+
+  // A box also listens for the wheel, at its own place on the screen.
+  expect screens.active_keys(edit page).filter(event => event is :key(_, _))
+    == screens.active_keys(edit listening).filter(event => event is :key(_, _))
+  for key in screens.active_keys(edit page) {
+    var after_page = copy page, after_help = copy help
+    _ = screens.press(edit after_page, key)
+    _ = screens.press(edit after_help, key)
+    expect after_page.dialog
+      == if after_help.dialog == :help { page.dialog } else { after_help.dialog }
+  }
+}
+
+test "reading a page leaves the table, the cursor and a held or half-named pair as they were" {
+  start = each("", "abs3jl", "abscd", "abscde", "absry\rdf", "absry\rd")
+  reading = each("wy\r", "wy\x1b", "wy ", "wn", "w\x1b", "wyj3fs\t\rw\r")
+  expect screen_after(start + reading) == screen_after(start)
+
+  // A guess for A would turn to A×B if the pair had been released.
+  expect screen_after(start + reading + "4") == screen_after(start + "4")
+}
+
+test "reading a page doesn't change the seedlings still to come, or the score" {
+  var reader = App.new(1), plain = App.new(1)
+  _ = screens.type_keys(edit reader, "abscdwy\r4s")
+  _ = screens.type_keys(edit plain, "abscds")
+  expect reader.game.guess(:a).cell(:red) == 4 and reader.game.garden == plain.game.garden
+  expect reader.game.garden.map(row => row.cross.title()) == ["A×B", "C×D"]
+  expect screen_after("{three_pages}ry\rad\ry").contains("Score: 50 of 100")
+}
+
+test "the key line names w, with every other key, and so does the help" {
+  (keys, listed) = each(
+    ("", " ←↑↓→ move 0-4 guess a-f pair Tab next s sow r request w notebook ? help q quit"),
+    ("ry\r", " ←↑↓→ move 0-4 guess a-f pair Tab next Enter choose w notebook ? help q quit"),
+  )
+  expect screen_after(keys).lines()[23].trim_end() == listed
+  expect screen_after("?").contains("Press w for a plant's chances. You may read 3 plants.")
+}
