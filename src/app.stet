@@ -33,7 +33,7 @@ pub fn App.start_another(edit self) { self = App.new(random_number()) }
 // The cursor wraps around at the table's edges.
 pub fn App.move_cursor(edit self, right: Int, down: Int) {
   @gene = Gene.all[(Int(@gene) + right).floor_mod(Gene.all.size)]
-  @pot = Pot.all[(Int(@pot) + down).floor_mod(Pot.all.size)]
+  @pot = @pot.stepped(down)
 }
 
 // The cursor stays put, so that one count after another can be tried. If the cross on show doesn't
@@ -113,7 +113,9 @@ pub fn App.ask_to_choose(edit self) {
 // Turns to the page of the cursor's plant, asks first if that would spend one, or says why it
 // can't.
 pub fn App.open_notebook(edit self) {
-  if @game.may_see_page(@pot) {
+  if @game.stage is :finished(_) {
+    @dialog = :page(:a)  // The table has no cursor by now.
+  } else if @game.may_see_page(@pot) {
     @dialog = :page(@pot)
   } else if @game.pages_left() > 0 {
     @dialog = :open_page(@pot)

@@ -10,6 +10,9 @@ pub table Pot | letter: Char {
   f           | 'F'
 }
 
+// The pot that's this many further on, wrapping around.
+pub fn Pot.stepped(self, step: Int) -> Pot { Pot.all[(Int(self) + step).floor_mod(Pot.all.size)] }
+
 // A dahlia can't pollinate itself, and it makes no difference which parent gives the pollen. So
 // each pair has just one Cross, in which the earlier pot is called the mother.
 pub data Cross { mother: Pot, father: Pot } where Int(mother) < Int(father)

@@ -122,6 +122,16 @@ fn request(edit state: App) {
 fn page(edit state: App, pot: Pot) {
   ui.dialog("page", "Notebook: the chance of each count", width: :fixed(52), gap: 1, () => {
     page_panel.show(state.game, pot)
+    if state.game.stage is :finished(_) {
+      if ui.is_pressed(:up, help: "previous plant") or ui.is_pressed(:char('k')) {
+        state.dialog = :page(pot.stepped(-1))
+      }
+
+      if ui.is_pressed(:down, help: "next plant") or ui.is_pressed(:char('j')) {
+        state.dialog = :page(pot.stepped(1))
+      }
+    }
+
     close_keys(edit state)
   })
 }

@@ -25,6 +25,7 @@ pub fn show(game: Game, pot: Pot) {
 
   ui.column(() => {
     legend("[ ]", "Your guess.")
+    if game.outcome() is not none { legend("✓", "The true count.") }
     legend("≠", "Ruled out by the plant's own flower.")
     legend("✗", "Ruled out by that cross's seedlings.")
   })
@@ -33,6 +34,10 @@ pub fn show(game: Game, pot: Pot) {
 fn cell(game: Game, pot: Pot, gene: Gene, copies: Copies, chance: Chance) -> Run {
   is_guessed = game.guess(pot).cell(gene) == copies
   text = if is_guessed { "[{chance_text(chance)}]" } else { chance_text(chance) }
+  if game.outcome()?.copies(pot, gene) == copies {
+    return run(ink.centered("{text}✓", cell_width), Style { color: :green, reverse: is_guessed })
+  }
+
   run(ink.centered(text, cell_width), Style { dim: chance is :ruled_out(_), reverse: is_guessed })
 }
 

@@ -1,4 +1,5 @@
 // The notebook, as it's seen and used on the screen. Each game is of puzzle 1.
+import random
 import ./app { App }
 import ./screens { eight_rows }
 
@@ -138,7 +139,74 @@ test "the key line names w, with every other key, and so does the help" {
   (keys, listed) = each(
     ("", " ←↑↓→ move 0-4 guess a-f pair Tab next s sow r request w notebook ? help q quit"),
     ("ry\r", " ←↑↓→ move 0-4 guess a-f pair Tab next Enter choose w notebook ? help q quit"),
+    ("ry\r\ry", " n new puzzle w notebook ? help q quit"),
   )
   expect screen_after(keys).lines()[23].trim_end() == listed
   expect screen_after("?").contains("Press w for a plant's chances. You may read 3 plants.")
+}
+
+// Three pages are read, the cursor is on D, and the final choice is made.
+const to_the_end = "{three_pages}ry\rdf\ry"
+
+test "after the final choice, w opens A's page without asking, with the true counts marked" {
+  expect screen_after(to_the_end).contains("Score: 100 of 100")
+  expect heading_after(to_the_end + "w") == "A ✿ crimson flat"
+  expect page_after("4l0l{to_the_end}w") == [
+    "Red ≠ ≠ ≠ 50% [50%]✓",
+    "Yellow [20%] 20% 20% 20%✓ 20%",
+    "Ball 33% 33% 33%✓ ≠ ≠",
+    "Curl 50% 50%✓ ≠ ≠ ≠",
+  ]
+  expect heading_after("jry\r\ryw") == "A ✿ crimson flat"
+}
+
+test "up and down then turn through all six pages, wrapping around" {
+  (up, down) = each(("\x1b[A", "\x1b[B"), ("k", "j"))
+  truth = ["4321", "2414", "0234", "0004", "2221", "3131"]
+  var forward = App.new(1)
+  _ = screens.type_keys(edit forward, "{eight_rows}{to_the_end}w")
+  var backward = copy forward
+  for turn in 1..=6 {
+    for (screen, at) in [
+      (screens.type_keys(edit forward, down), turn % 6),
+      (screens.type_keys(edit backward, up), 6 - turn),
+    ] {
+      rows = page_rows(screen.text())
+      marked =
+        rows[3..7].map(row => row.words().list()[1..].find_where(word => word.ends_with("✓")))
+      expect rows[0].starts_with("{Pot.all[at].letter} ") and rows[3..7].join("").count("✓") == 4
+      expect marked.map(copies => "{copies else -1}").join("") == truth[at]
+    }
+  }
+}
+
+test "a page closes back to the result, and a new puzzle gives me three pages again" {
+  expect screen_after("{to_the_end}wk\r") == screen_after(to_the_end)
+  expect screen_after("{to_the_end}wk\rnw").contains("You have 3 pages left")
+}
+
+test "whatever is pressed, at most three plants' pages are seen before the final choice" {
+  set_time_limit(120s)
+  seed = each(0..4)
+  var state = App.new(seed), rng = random.new(seed), shown = Set<Text>()
+  for _ in 0..150 {
+    // Most of the keys are ones that lead to a page, or there'd seldom be a fourth to refuse.
+    keys = screens.active_keys(edit state)
+    var next = copy state
+    screen = if rng.chance(0.7) {
+      screens.type_keys(edit next, ["w", "y", "\r", "j"][rng.below(4)])
+    } else {
+      screens.press(edit next, keys[rng.below(keys.size)])
+    }
+
+    if next.game.stage is :finished(_) {
+      state.dialog = none
+      continue
+    }
+
+    state = next
+    if page_rows(screen.text()).first() is some(heading) { shown.add(heading) }
+  }
+
+  expect shown.size == 3
 }

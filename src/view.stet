@@ -116,7 +116,7 @@ fn listed_keys(stage: Stage) -> List<(Str, Str)> {
   match stage {
     :sowing => editing + [("s", "sow"), ("r", "request"), ("w", "notebook")]
     :choosing => editing + [("Enter", "choose"), ("w", "notebook")]
-    :finished(_) => [("n", "new puzzle")]
+    :finished(_) => [("n", "new puzzle"), ("w", "notebook")]
   }
 }
 
@@ -124,8 +124,9 @@ fn stage_keys(edit state: App) {
   if state.game.stage is not :finished(_) {
     table_keys(edit state)
     cross_keys(edit state)
-    if ui.is_pressed(:char('w')) { state.open_notebook() }
   }
+
+  if ui.is_pressed(:char('w')) { state.open_notebook() }
 
   match state.game.stage {
     :sowing => {
