@@ -20,20 +20,49 @@ pub fn Column.dose(self, pot: Pot) -> Dose { @doses[Int(pot)] }
 
 pub fn Evidence.bloom(self, pot: Pot) -> Flower { @blooms[Int(pot)] }
 
+// With these counts, every plant would have the flower that it has.
+pub spec fn Evidence.fits_blooms(self, column: Column, of: Trait) -> Bool {
+  every pot: Pot { column.dose(pot).form(of) == @bloom(pot).form(of) }
+}
+
+// With these counts, the brood's parents could have had each of its seedlings.
+pub spec fn Brood.fits(self, mother: Dose, father: Dose, of: Trait) -> Bool {
+  every flower in @seedlings { flowers.can_produce(mother, father, flower.form(of)) }
+}
+
+pub spec fn Evidence.fits_garden(self, column: Column, of: Trait) -> Bool {
+  every brood in @broods {
+    brood.fits(column.dose(brood.cross.mother), column.dose(brood.cross.father), of)
+  }
+}
+
+// The chance that these counts would give all that was seen is above zero.
+pub spec fn Evidence.has_weight(self, column: Column, of: Trait) -> Bool {
+  @fits_blooms(column, of) and @fits_garden(column, of)
+}
+
 // The doses with which this plant would bloom as it does.
 pub fn Evidence.candidates(self, pot: Pot, of: Trait) -> List<Dose> {
+  claim every dose: Dose { result.has(dose) == (dose.form(of) == @bloom(pot).form(of)) }
+
   flowers.all_doses.filter(dose => dose.form(of) == @bloom(pot).form(of))
 }
 
 pub fn Evidence.blooms_alike(self, column: Column, of: Trait) -> Bool {
+  claim result == @fits_blooms(column, of)
+
   Pot.all.all(pot => column.dose(pot).form(of) == @bloom(pot).form(of))
 }
 
 pub fn Brood.could_come_from(self, mother: Dose, father: Dose, of: Trait) -> Bool {
+  claim result == @fits(mother, father, of)
+
   verdicts.could_produce(mother, father, of.forms(), @seedlings)
 }
 
 pub fn Evidence.could_grow_from(self, column: Column, of: Trait) -> Bool {
+  claim result == @fits_garden(column, of)
+
   @broods.all(brood => {
     brood.could_come_from(column.dose(brood.cross.mother), column.dose(brood.cross.father), of)
   })

@@ -3,7 +3,7 @@
 import arrays
 import random { Rng }
 import ./crosses { Cross, Pot }
-import ./evidence { Brood, Evidence }
+import ./evidence { Brood, Column, Evidence }
 import ./flowers { Flower, Plant, Trait }
 import ./genes { Copies }
 import ./guesses { Gene, Guess, is_blank_or }
@@ -135,10 +135,29 @@ pub fn Game.seedlings(self, cross: Cross) -> List<Flower> {
 }
 
 // The crosses in the garden, once each, in the order that they were first sown.
-pub fn Game.sown_crosses(self) -> List<Cross> { Set.of(@garden.map(row => row.cross)).keys() }
+pub fn Game.sown_crosses(self) -> List<Cross> {
+  claim every cross: Cross {
+    result.has(cross) == any row in @garden { row.cross == cross }
+  }
+
+  Set.of(@garden.map(row => row.cross)).keys()
+}
+
+// The hidden counts of one trait.
+spec fn Game.truth(self, of: Trait) -> Column {
+  Column { doses: arrays.map(Pot.all, pot => @puzzle.plant(pot).dose(of)) }
+}
 
 // All that the player has seen of the plants.
 pub fn Game.evidence(self) -> Evidence {
+  // However unlucky the seedlings were, the true counts could have given them.
+  claim every of: Trait { result.has_weight(@truth(of), of) }
+
+  // It leaves out no cross and no seedling.
+  claim every pot: Pot { result.bloom(pot) == @puzzle.plant(pot).flower() }
+  claim result.broods.map(brood => brood.cross) == @sown_crosses()
+  claim every brood in result.broods { brood.seedlings == @seedlings(brood.cross) }
+
   Evidence {
     blooms: arrays.map(Pot.all, pot => @bloom(pot)),
     broods: @sown_crosses().map(cross => Brood { cross, seedlings: @seedlings(cross) }),
@@ -162,7 +181,16 @@ pub fn Game.verdict(self, cross: Cross) -> Verdict {
   verdicts.judge(@guess(cross.mother), @guess(cross.father), @seedlings(cross))
 }
 
-pub fn Game.standing(self, of: Trait) -> Standing { standings.judge(@evidence(), @guesses, of) }
+pub fn Game.standing(self, of: Trait) -> Standing {
+  claim standings.is_deserved(result, @evidence(), @guesses, of)
+
+  // Cells that are each right or blank are never said to clash with what I've seen.
+  claim if every pot: Pot { @guess(pot).dose(of).allows(@puzzle.plant(pot).dose(of)) } {
+    result is not :impossible | :blooms_differently
+  }
+
+  standings.judge(@evidence(), @guesses, of)
+}
 
 pub fn Game.pages_left(self) -> Int { page_limit - @pages_read.size }
 
