@@ -204,6 +204,23 @@ pub fn Game.read_page(edit self, pot: Pot) {
 
 // It's worked out afresh each time, so it's always up to date.
 pub fn Game.page(self, pot: Pot) -> Page? {
+  claim if result is some(shown) {
+    every gene: Gene {
+      every copies: Copies {
+        notebook.is_deserved(shown.chance(gene, copies), @evidence(), pot, gene, copies)
+      }
+    }
+  }
+
+  // However unlucky the seedlings were, no true count is ruled out.
+  spec plant = @puzzle.plant(pot)
+  claim if result is some(shown) {
+    shown.chance(:red, plant.color.upper) is not :ruled_out(_)
+      and shown.chance(:yellow, plant.color.lower) is not :ruled_out(_)
+      and shown.chance(:ball, plant.shape.upper) is not :ruled_out(_)
+      and shown.chance(:curl, plant.shape.lower) is not :ruled_out(_)
+  }
+
   if @may_see_page(pot) { notebook.page(@evidence(), pot) } else { none }
 }
 
