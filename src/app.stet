@@ -113,6 +113,8 @@ pub fn App.ask_to_choose(edit self) {
 // Turns to the page of the cursor's plant, asks first if that would spend one, or says why it
 // can't.
 pub fn App.open_notebook(edit self) {
+  claim identical(self, App { ..old self, dialog: @dialog, notice: @notice })
+
   if @game.stage is :finished(_) {
     @dialog = :page(:a)  // The table has no cursor by now.
   } else if @game.may_see_page(@pot) {

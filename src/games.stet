@@ -45,6 +45,9 @@ pub type Game {
       and @garden.size >= (old @garden).size
       and @garden[..(old @garden).size] == old @garden
   }
+  // At most three plants' pages are read, and one that has been read stays so.
+  claim @pages_read.size <= 3
+  claim every method { (old @pages_read).is_prefix_of(@pages_read) }
   // Nothing is sown once the request has been seen, and nothing changes once the answers have.
   claim every method {
     match old @stage {
@@ -68,6 +71,7 @@ pub fn Game.new(number: Size) -> Game {
   // Nothing is sown, guessed or revealed yet.
   claim result.number == number and result.stage == :sowing and result.garden.is_empty()
   claim every guess in result.guesses { guess == Guess {} }
+  claim result.pages_read.is_empty()
 
   var rng = random.new(number)
   puzzle = puzzles.deal(edit rng)
@@ -140,7 +144,27 @@ pub fn Game.sown_crosses(self) -> List<Cross> {
     result.has(cross) == any row in @garden { row.cross == cross }
   }
 
-  Set.of(@garden.map(row => row.cross)).keys()
+  claim result == first_sown(@garden)
+
+  var sown = List<Cross>()
+  for at, row in @garden {
+    invariant sown == first_sown(@garden[..at])
+
+    sown.push_unique(row.cross)
+  }
+
+  sown
+}
+
+// A row adds its cross at the end, unless an earlier row has it.
+spec fn first_sown(garden: [Row]) -> [Cross] {
+  claim every cross: Cross {
+    result.has(cross) == any row in garden { row.cross == cross }
+  }
+
+  last = garden.last() else return []
+  earlier = first_sown(garden[..garden.size - 1])
+  if earlier.has(last.cross) { earlier } else { earlier + [last.cross] }
 }
 
 // The hidden counts of one trait.
@@ -199,11 +223,23 @@ pub fn Game.may_see_page(self, pot: Pot) -> Bool { @stage is :finished(_) or @pa
 
 // Spends a page on this plant, if that's needed and there's one left.
 pub fn Game.read_page(edit self, pot: Pot) {
+  spec before = old @pages_read
+  claim @pages_read
+    == if @stage is not :finished(_) and not before.has(pot) and before.size < 3 {
+      before + [pot]
+    } else {
+      before
+    }
+
+  // Reading has no effect on the table, the score or what's sown later.
+  claim identical(self, Game { ..old self, pages_read: @pages_read })
+
   if not @may_see_page(pot) and @pages_left() > 0 { @pages_read.push(pot) }
 }
 
 // It's worked out afresh each time, so it's always up to date.
 pub fn Game.page(self, pot: Pot) -> Page? {
+  claim (result is not none) == (@stage is :finished(_) or @pages_read.has(pot))
   claim if result is some(shown) {
     every gene: Gene {
       every copies: Copies {
@@ -222,6 +258,25 @@ pub fn Game.page(self, pot: Pot) -> Page? {
   }
 
   if @may_see_page(pot) { notebook.page(@evidence(), pot) } else { none }
+}
+
+// Two games that look alike have the same pages and standings, whatever their hidden counts, their
+// requests and their luck to come. Pages don't go by the table either. Nothing calls this. It's
+// ordinary code so that its proof can take it that each call returns.
+pub fn only_what_is_seen_counts(one: Game, other: Game, pot: Pot, of: Trait) -> Bool {
+  proved require every plant: Pot { one.bloom(plant) == other.bloom(plant) }
+  proved require one.garden == other.garden
+
+  claim result
+
+  (mine, theirs) = (one.evidence(), other.evidence())
+  prove mine.blooms == theirs.blooms
+  prove mine.broods.map(brood => brood.cross) == theirs.broods.map(brood => brood.cross)
+  prove mine.broods == theirs.broods
+  prove identical(mine, theirs)
+  mine == theirs
+    and (one.guesses != other.guesses or one.standing(of) == other.standing(of))
+    and (one.page(pot) is none or other.page(pot) is none or one.page(pot) == other.page(pot))
 }
 
 pub fn Game.open_request(edit self) {

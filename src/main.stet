@@ -7,6 +7,7 @@ import screen_io { ScreenIo }
 import terminal
 import extra/term_ui as ui
 import ./app { App }
+import ./evidence { Evidence }
 import ./games { Game, Outcome }
 import ./puzzles { Puzzle }
 import ./view
@@ -16,6 +17,9 @@ import ./view
 // true odds.
 claim never uses Puzzle.plant except [Game.bloom, Game.sow, Outcome.copies]
 claim never uses Puzzle.odds except [Game.outcome, Outcome.odds]
+
+// The evidence is only weighed for a standing, or for a page that the game lets the player see.
+claim never uses Evidence.each_column except [Game.standing, Game.page]
 
 // What the Seedlings Reveal: work out six dahlias' hidden genes from their seedlings.
 data Options {

@@ -53,6 +53,9 @@ fn board(state: App) {
   claim never uses Game.open_request
   claim never uses Game.choose
 
+  // Nor can it show anything from the notebook.
+  claim never uses Game.page
+
   line([run(" What the Seedlings Reveal", strong), run("  puzzle {state.game.number}", muted)])
   ui.row(height: :fixed(9), () => {
     table_panels.guess_table(state)
