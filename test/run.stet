@@ -1,7 +1,6 @@
 // Types into the built program, PROGRAM, on a terminal of its own, and checks what it draws.
 import exec
 import net
-import settings
 import tasks
 import extra/tui
 
@@ -13,8 +12,8 @@ fn wait_for(terminal: net.Conn, edit screen: tui.Pane, text: Str) {
   }
 }
 
-fn main() {
-  program = settings.program("PROGRAM") else panic("PROGRAM isn't set")
+// Types each step's keys and waits for its text, and then quits.
+fn play(program: exec.Command, steps: [(Str, Str)]) {
   options = exec.Start {
     input: :terminal,
     output: :terminal,
@@ -28,14 +27,6 @@ fn main() {
   var screen = tui.Pane.new(80, 24, 0)
   wait_for(terminal, edit screen, "You've inherited")
 
-  // One whole game, with the most seedlings that a cross can have.
-  steps = [
-    ("\r", "[·]"),
-    ("ssssssss", "A×B: 144 seedlings"),
-    ("2", "[2]"),
-    ("ry", "A note from next door"),
-    ("\r\ry", "Score:"),
-  ]
   for (keys, text) in steps {
     terminal.add(keys.bytes)
     wait_for(terminal, edit screen, text)
@@ -46,4 +37,28 @@ fn main() {
   // Read to the end, since it can't end while the terminal's buffer is full.
   while tasks.limit_waits(10s, () => terminal.next()) is not none {}
   if not exec.wait_for_end(child) is :exited(0) { panic("it didn't end cleanly") }
+}
+
+fn main() {
+  program = Env.get("PROGRAM") else panic("PROGRAM isn't set")
+
+  // One whole game, with the most seedlings that a cross can have.
+  play("{program}", [
+    ("\r", "[·]"),
+    ("ssssssss", "A×B: 144 seedlings"),
+    ("2", "[2]"),
+    ("wy", "Notebook"),
+    ("\rry", "A note from next door"),
+    ("\r\ry", "Score:"),
+  ])
+
+  // No puzzle has more tables than this one, and with nothing sown, every one of them has weight.
+  // The pages then turn 100 times, and each turn weighs them all.
+  keys = "j".repeat(100) + "\rn"
+  play("{program} --puzzle 3", [
+    ("\r2l2l2l4lj1l1l0l3lj1l2l2l1lj1l2l4l3lj3l1l0l3lj3l1l3l3", "Shapes best"),
+    ("ry\r\ry", "Score:"),
+    ("w", "The true count."),
+    (keys, "Garden: 8 rows left"),
+  ])
 }
