@@ -32,12 +32,32 @@ It needs a UTF-8 terminal of at least 80 by 24, and looks best with 256 colors.
 | arrows or `h` `j` `k` `l` | Move around the table |
 | `0` to `4`, Space or Backspace | Guess a count, or clear it |
 | Tab, Shift-Tab | Look at another cross |
+| `w` | Read the notebook's page for the cursor's plant |
 | `r` | Stop sowing, and open the request |
 | Enter | Choose the pair on show for the request |
 | `n`, `?`, `q` | New puzzle (at the end), help, quit |
 
 A pair that you name stays on show until you sow it, name another or press Tab or Shift-Tab. At other
 times, typing a guess turns to a sown cross of that plant.
+
+## How sure you can be
+
+A table's *weight* is the chance that it would give exactly your seedlings, or zero if a plant would
+bloom differently. Under your table, Colors and Shapes each have a free standing: `unfinished`,
+`impossible`, `≠` for a plant's own flower, `best`, or like `38× worse` if the best counts have 38
+times the weight of yours. The true counts aren't always the best ones.
+
+A page of the notebook gives the chance of each of one plant's counts, with your guess in brackets:
+
+```text
+copies    0       1       2       3       4
+Red      100%     ≠       ≠       ≠       ≠
+Yellow    ≠       ≠       4%    [96%]    ✗C×D
+```
+
+`≠` means that the plant's own flower rules a count out, and `✗C×D` that those seedlings do. You may
+read three plants' pages in a game, and reopen them as often as you like. After the final choice, up
+and down turn through all six, with a ✓ on the true counts.
 
 ## What's proved
 
@@ -56,6 +76,19 @@ are rare. Those three are tested in every case, as the next section says.
   of some color or shape. Any other cross is open while either parent has a blank, and then fits.
 - **Expected seedlings.** The range for a color, a shape or a whole flower includes the odds of every
   filling, and each of its ends is the odds of some filling.
+- **Standings.** A trait is unfinished just if one of its cells is blank. Otherwise it's impossible
+  just if those counts couldn't give some seedling, and failing that `≠` just if some plant would
+  bloom differently. True counts are never impossible or `≠`. How much worse a table is, and whether
+  it's the best, is only tested.
+- **Pages.** A count is ruled out just if no table that has it could give all the flowers and
+  seedlings, so a true count never is. The reason is the plant's own flower if that's enough, and
+  otherwise the first-sown cross that rules it out, as one always does. A count is certain just if the
+  other four are ruled out. The percentages are only tested.
+- **Three pages.** Until the final choice, the game only gives out the pages that were read, which
+  are at most three, and stay read. Reading one changes nothing else in the game, and a new game has
+  none read.
+- **Only what you've seen is weighed.** Two games with the same flowers and garden have the same
+  pages, and with the same table too, the same standings.
 - **The score** is the chosen pair's true odds as a percentage of the best pair's, rounded down, but
   at least 1 if those odds are above zero. It's 0 just if the pair can't give the requested flower, and
   100 just if no pair has better odds. Some pair can always give that flower.
@@ -76,9 +109,10 @@ are rare. Those three are tested in every case, as the next section says.
 
 The compiler also checks who reads the hidden counts. Outside the module that deals them, they're
 only read to show a parent's flower, to grow seedlings and for the outcome. Drawing the board can't
-sow, open the request or choose, even in a copy of the game. Nothing on the screen can deal the same
-puzzle again from its number to look at that one's answers. The dialogs and keys do have to make those
-three moves, so it's only tested that they don't look ahead in a copy.
+sow, open the request or choose, even in a copy of the game. Nor can it show a page. Nothing on the
+screen can deal the same puzzle again from its number to look at that one's answers. The dialogs and
+keys do have to make those three moves, and to read pages, so it's only tested that they don't look
+ahead in a copy, or read a fourth page in one.
 
 ## What's only tested
 
@@ -86,11 +120,14 @@ three moves, so it's only tested that they don't look ahead in a copy.
   model that tries each draw. Samples check that seedlings turn up at those odds, independently.
 - **Which counts are rare.** Every count that a garden can show, at all odds that a cross can have, is
   compared with exact arithmetic.
+- **Weights, ratios and percentages.** Sample gardens, with fair luck and with the worst, are compared
+  with a model that multiplies out every table in whole numbers. The program finds the best table and
+  the percentages with floats, and then divides the two tables' weights exactly.
 - **That the screen gives nothing away.** Before the final choice, games that differ only in hidden
   counts or in a sealed request have to draw the same text in the same styles, and answer keys alike.
   That's tried on sample games.
 - **That the screen shows what the game says.** In sample games, the seedlings, counts, bars, marks,
-  explanations, odds and answers are checked in place, most of them with their colors. So is rounding.
+  explanations, odds, standings, pages and answers are checked in place, most of them with their colors. So is rounding.
 - **The keys,** including the questions that come first, and that no key replaces a game in progress.
   Tab and Shift-Tab release a held pair, and no key does unless it's one of those or sows a row.
 - **That dealing finishes,** that its puzzles vary, and that a number always deals the same one.
