@@ -147,11 +147,7 @@ pub fn Game.sown_crosses(self) -> List<Cross> {
   claim result == first_sown(@garden)
 
   var sown = List<Cross>()
-  for at, row in @garden {
-    invariant sown == first_sown(@garden[..at])
-
-    sown.push_unique(row.cross)
-  }
+  for row in @garden { sown.push_unique(row.cross) }
 
   sown
 }
@@ -271,9 +267,6 @@ pub fn only_what_is_seen_counts(one: Game, other: Game, pot: Pot, of: Trait) -> 
 
   (mine, theirs) = (one.evidence(), other.evidence())
   prove mine.blooms == theirs.blooms
-  prove mine.broods.map(brood => brood.cross) == theirs.broods.map(brood => brood.cross)
-  prove mine.broods == theirs.broods
-  prove identical(mine, theirs)
   mine == theirs
     and (one.guesses != other.guesses or one.standing(of) == other.standing(of))
     and (one.page(pot) is none or other.page(pot) is none or one.page(pot) == other.page(pot))

@@ -116,14 +116,13 @@ proof fn one_cross_is_to_blame(seen: Evidence, pot: Pot, gene: Gene, copies: Cop
     doses: arrays.map(Pot.all, each_pot => widest(seen, each_pot, pot, gene, copies)),
   }
 
-  prove every other: Pot { column.dose(other) == widest(seen, other, pot, gene, copies) }
-  prove every other: Pot { suits(seen, other, column.dose(other), pot, gene, copies) }
   prove every brood in seen.broods {
     brood.fits(column.dose(brood.cross.mother), column.dose(brood.cross.father), gene.of)
   } by {
     widest_fits(seen, brood, pot, gene, copies)
   }
 
+  // So this column has the count, and could give all that was seen.
   prove seen.has_weight(column, gene.of)
 }
 
