@@ -13,6 +13,11 @@ pub table Pot | letter: Char {
 // The pot that's this many further on, wrapping around.
 pub fn Pot.stepped(self, step: Int) -> Pot { Pot.all[(Int(self) + step).floor_mod(Pot.all.size)] }
 
+// An item for each pot, in their order.
+pub fn by_pot<T>(item: fn(Pot) -> T) -> [T; 6] {
+  [item(:a), item(:b), item(:c), item(:d), item(:e), item(:f)]
+}
+
 // A dahlia can't pollinate itself, and it makes no difference which parent gives the pollen. So
 // each pair has just one Cross, in which the earlier pot is called the mother.
 pub data Cross { mother: Pot, father: Pot } where Int(mother) < Int(father)

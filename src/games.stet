@@ -1,6 +1,5 @@
 // One game, from the first cross to the final choice. This is the only module that holds the hidden
 // counts during play.
-import arrays
 import random { Rng }
 import ./crosses { Cross, Pot }
 import ./evidence { Brood, Column, Evidence }
@@ -165,7 +164,7 @@ spec fn first_sown(garden: [Row]) -> [Cross] {
 
 // The hidden counts of one trait.
 spec fn Game.truth(self, of: Trait) -> Column {
-  Column { doses: arrays.map(Pot.all, pot => @puzzle.plant(pot).dose(of)) }
+  Column { doses: crosses.by_pot(pot => @puzzle.plant(pot).dose(of)) }
 }
 
 // All that the player has seen of the plants.
@@ -179,7 +178,7 @@ pub fn Game.evidence(self) -> Evidence {
   claim every brood in result.broods { brood.seedlings == @seedlings(brood.cross) }
 
   Evidence {
-    blooms: arrays.map(Pot.all, pot => @bloom(pot)),
+    blooms: crosses.by_pot(pot => @bloom(pot)),
     broods: @sown_crosses().map(cross => Brood { cross, seedlings: @seedlings(cross) }),
   }
 }

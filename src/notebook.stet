@@ -1,5 +1,4 @@
 // A plant's page: the chance of each of its counts, with all of the evidence weighed together.
-import arrays
 import ./crosses { Cross, Pot }
 import ./evidence { Brood, Column, Evidence }
 import ./flowers { Dose, Trait }
@@ -16,7 +15,8 @@ pub type Objection = own_flower | seedlings(Cross)
 pub type Chance = ruled_out(Objection) | certain | percent(Int)
 
 // For each gene, the chances of 0 to 4 copies.
-pub data Page { lines: [[Chance; 5]; 4] }
+pub data Page { lines: List<List<Chance>> }
+  where lines.size == 4 and lines.all(line => line.size == 5)
 
 pub fn Page.chance(self, gene: Gene, copies: Copies) -> Chance { @lines[Int(gene)][copies] }
 
@@ -112,9 +112,7 @@ proof fn one_cross_is_to_blame(seen: Evidence, pot: Pot, gene: Gene, copies: Cop
 
   claim is_possible(seen, pot, gene, copies)
 
-  column = Column {
-    doses: arrays.map(Pot.all, each_pot => widest(seen, each_pot, pot, gene, copies)),
-  }
+  column = Column { doses: crosses.by_pot(each_pot => widest(seen, each_pot, pot, gene, copies)) }
 
   prove every brood in seen.broods {
     brood.fits(column.dose(brood.cross.mother), column.dose(brood.cross.father), gene.of)
@@ -206,10 +204,10 @@ pub fn page(seen: Evidence, pot: Pot) -> Page {
     }
   }
 
-  weights = arrays.map(Trait.all, of => dose_weights(seen, pot, of))
+  weights = Trait.all.map(of => dose_weights(seen, pot, of))
   Page {
-    lines: arrays.map(Gene.all, gene => {
-      arrays.map(counts, copies => chance(seen, pot, gene, copies, weights[Int(gene.of)]))
+    lines: Gene.all.map(gene => {
+      counts.map(copies => chance(seen, pot, gene, copies, weights[Int(gene.of)]))
     }),
   }
 }

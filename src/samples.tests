@@ -1,5 +1,4 @@
 // Gardens to weigh in the tests, including ones whose luck is far worse than a game will ever see.
-import arrays
 import random { Rng }
 import ./crosses
 import ./evidence { Brood, Evidence }
@@ -54,7 +53,7 @@ pub fn garden(seed: Size, luck: Luck) -> Sample {
     grown.get_or_insert(cross, []).append(seedlings)
   }
 
-  blooms = arrays.map(plants, plant => plant.flower())
+  blooms = crosses.by_pot(pot => plants[Int(pot)].flower())
   Sample {
     plants,
     seen: Evidence { blooms, broods: grown.map((cross, seedlings) => Brood { cross, seedlings }) },

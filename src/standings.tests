@@ -1,4 +1,3 @@
-import arrays
 import random
 import ./evidence { Brood }
 import ./crosses { Cross }
@@ -8,10 +7,7 @@ import ./model
 import ./samples { Luck }
 
 fn guessing(doses: [Dose]) -> [Guess; 6] {
-  arrays.map(Pot.all, pot => Guess.exactly(Plant {
-    color: doses[Int(pot)],
-    shape: doses[Int(pot)],
-  }))
+  crosses.by_pot(pot => Guess.exactly(Plant { color: doses[Int(pot)], shape: doses[Int(pot)] }))
 }
 
 test "N is rounded to the nearest whole number first, and only then down to a power of ten" {
@@ -73,6 +69,6 @@ test "a table that's near a possible one stands as the model says" {
 
 test "however unlucky the seedlings were, the true counts have a ratio" {
   sample = samples.garden(each(20..45), each(Luck.even, :worst))
-  truth = arrays.map(sample.plants, plant => Guess.exactly(plant))
+  truth = crosses.by_pot(pot => Guess.exactly(sample.plants[Int(pot)]))
   expect judge(sample.seen, truth, each(Trait.all)) is :best | :worse(_) | :far_worse(_)
 }
