@@ -127,7 +127,8 @@ ahead in a copy, or read a fourth page in one.
   counts or in a sealed request have to draw the same text in the same styles, and answer keys alike.
   That's tried on sample games.
 - **That the screen shows what the game says.** In sample games, the seedlings, counts, bars, marks,
-  explanations, odds, standings, pages and answers are checked in place, most of them with their colors. So is rounding.
+  explanations, odds, standings, pages and answers are checked in place, many of them with their
+  colors. So is rounding.
 - **The keys,** including the questions that come first, and that no key replaces a game in progress.
   Tab and Shift-Tab release a held pair, and no key does unless it's one of those or sows a row.
 - **That dealing finishes,** that its puzzles vary, and that a number always deals the same one.
