@@ -1,5 +1,11 @@
 # Notes
 
+## Open question
+- Should `u` take away a pair that I've named and haven't since sown or left? The ticket on undo brings
+  back the pair that was on show, but rule 8 says that typing in my table never changes a named one.
+  For now, rule 8 wins. After `4`, `cd`, `u`, the cell is blank and C×D is still on show, since `s` or
+  Enter would otherwise spend a row, or the final choice, on A×B.
+
 ## Rules that must always hold
 1. Every seedling gets exactly two of each parent's four copies of a gene, and any two are as likely
    as any other two.
@@ -17,6 +23,9 @@
     stand as `impossible` or `≠`.
 11. Until I've chosen, pages and standings depend only on what I've seen and typed.
 12. Until I've chosen, I never see more than three plants' pages.
+13. Pressing `u` again and again brings back exactly the tables that I had before each change that's
+    left, newest first, and ends at the blank one.
+14. Once I've chosen, my table is final.
 
 ## Other rules
 - A plant can't be crossed with itself, and A×B is the same cross as B×A. Rows of one cross are pooled.
@@ -59,6 +68,13 @@
   release it.
 - While no pair is held, typing or clearing a guess turns to a sown cross of that plant, unless the
   pair on show includes it.
+- A change is a key that gives a cell a different count, or clears one that had a count. `u` takes back
+  the latest that's left, puts the cursor on its cell, and shows the pair that was on show just before
+  it, unless a pair is held now. It never asks, isn't itself a change, and can't be redone.
+- `u` doesn't hold or release a pair, so one that I've since sown or left comes back on show unheld.
+  Nor does it take back a row, a page, the opening of the request or a first letter that's waiting.
+- With no change left, `u` only says `Nothing to undo.`, until the next key. It does nothing while a box
+  is open, or after the final choice. A new puzzle starts with nothing to undo.
 - In every puzzle, one or two plants are crimson and one or two are pompons, and the six show at least
   three colors and three shapes. Only one table agrees with their flowers and the true odds of all 15
   crosses, though eight rows may not be enough to find it.
