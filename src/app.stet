@@ -42,7 +42,7 @@ pub fn App.move_cursor(edit self, right: Int, down: Int) {
 pub fn App.type_guess(edit self, copies: Copies?) {
   claim if old @is_held { @is_held and @cross == old @cross }
 
-  @game.set_guess(@pot, @gene, copies)
+  @game.set_guess(@pot, @gene, copies, @cross)
   if @is_held or @cross.involves(@pot) { return }
   if @game.sown_crosses().first_where(cross => cross.involves(@pot)) is some(cross) {
     @cross = cross

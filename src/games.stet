@@ -23,6 +23,9 @@ pub const page_limit = 3
 
 pub data Row { cross: Cross, seedlings: List<Flower> }
 
+// A change to the table: its cell, and that cell's count and the pair on show just before it.
+pub data Change { pot: Pot, gene: Gene, copies_before: Copies?, cross_before: Cross }
+
 // Opening the request ends the sowing, and choosing its parents ends the game.
 pub type Stage = sowing | choosing | finished(Cross)
 
@@ -33,6 +36,8 @@ pub type Game {
   pub readonly stage: Stage = :sowing,
   pub readonly garden: List<Row> = [],
   pub readonly guesses: [Guess; 6] = [Guess {}; 6],
+  // The changes that haven't been taken back, oldest first.
+  pub readonly changes: List<Change> = [],
   pub readonly pages_read: List<Pot> = [],
 }
   // The claims spell out the garden's size, so that a change to a constant can't pass unnoticed.
@@ -89,8 +94,8 @@ pub fn Game.bloom(self, pot: Pot) -> Flower {
 
 pub fn Game.guess(self, pot: Pot) -> Guess { @guesses[Int(pot)] }
 
-// The table can't be changed once the answers are out.
-pub fn Game.set_guess(edit self, pot: Pot, gene: Gene, copies: Copies?) {
+// The table can't be changed once the answers are out. `on_show` is only kept for `undo` to return.
+pub fn Game.set_guess(edit self, pot: Pot, gene: Gene, copies: Copies?, on_show: Cross) {
   claim every other_pot: Pot {
     every other_gene: Gene {
       @guess(other_pot).cell(other_gene)
@@ -103,9 +108,23 @@ pub fn Game.set_guess(edit self, pot: Pot, gene: Gene, copies: Copies?) {
   }
 
   // Guessing has no effect on what's sown later.
-  claim identical(self, Game { ..old self, guesses: @guesses })
+  claim identical(self, Game { ..old self, guesses: @guesses, changes: @changes })
 
-  if @stage is not :finished(_) { @guesses[Int(pot)].set(gene, copies) }
+  copies_before = @guess(pot).cell(gene)
+  if @stage is :finished(_) or copies == copies_before { return }
+  @changes.push(Change { pot, gene, copies_before, cross_before: on_show })
+  @guesses[Int(pot)].set(gene, copies)
+}
+
+// Takes back the latest change and returns it, if there's one left and it isn't too late.
+pub fn Game.undo(edit self) -> Change? {
+  // No row or page is given back.
+  claim identical(self, Game { ..old self, guesses: @guesses, changes: @changes })
+
+  if @stage is :finished(_) { return none }
+  change = try @changes.pop()
+  @guesses[Int(change.pot)].set(change.gene, change.copies_before)
+  change
 }
 
 pub fn Game.can_sow(self) -> Bool { @stage is :sowing and @garden.size < garden_rows }

@@ -36,7 +36,7 @@ test "neither the table nor the seedlings change the score" (
 ) {
   var game = pink_game()
   for cross in sown { game.sow(cross) }
-  for (pot, gene, copies) in cells { game.set_guess(pot, gene, copies) }
+  for (pot, gene, copies) in cells { game.set_guess(pot, gene, copies, a_b) }
   expect score_for(game, a_b) == 60
 }
 
@@ -91,14 +91,35 @@ test "the stages come in order, and each just once" {
 
   game.open_request()
   game.sow(a_b)
-  game.set_guess(:a, :red, 2)
+  game.set_guess(:a, :red, 2, a_b)
   expect game.garden.is_empty() and game.request() is not none and game.outcome() is none
 
   game.choose(a_b)
   game.open_request()
   game.choose(a_c)
-  game.set_guess(:a, :red, 3)
+  game.set_guess(:a, :red, 3, a_b)
   expect game.outcome()?.choice == a_b and game.guess(:a).cell(:red) == 2
+}
+
+test "undo returns each change, newest first, and a guess that changes nothing isn't one" {
+  var game = pink_game()
+  game.set_guess(:b, :curl, none, b_c)
+  game.set_guess(:b, :curl, 0, a_b)
+  game.set_guess(:b, :curl, 0, b_c)
+  game.set_guess(:b, :curl, none, a_c)
+
+  expect game.undo() == Change { pot: :b, gene: :curl, copies_before: 0, cross_before: a_c }
+  expect game.guess(:b).cell(:curl) == 0
+  expect game.undo() == Change { pot: :b, gene: :curl, copies_before: none, cross_before: a_b }
+  expect game.undo() is none and game.guesses == [Guess {}; 6]
+}
+
+test "nothing is undone after the final choice" {
+  var game = pink_game()
+  game.set_guess(:a, :red, 2, a_b)
+  game.open_request()
+  game.choose(a_b)
+  expect game.undo() is none and game.guess(:a).cell(:red) == 2
 }
 
 test "three plants' pages can be read until the final choice, and then all six" {
@@ -174,7 +195,8 @@ fn Game.random_twin(self, edit rng: Rng) -> Game {
 
 fn fill_in_the_truth(edit game: Game) {
   for pot in Pot.all {
-    game.guesses[Int(pot)] = Guess.exactly(game.puzzle.plant(pot))
+    truth = Guess.exactly(game.puzzle.plant(pot))
+    for gene in Gene.all { game.set_guess(pot, gene, truth.cell(gene), a_b) }
   }
 }
 

@@ -106,7 +106,7 @@ pub fn sample_game(seed: Size) -> App {
     for gene in Gene.all {
       if rng.chance(blank_chance) { continue }
       copies = if rng.chance(0.2) { rng.below(5) } else { truth.copies(pot, gene) }
-      state.game.set_guess(pot, gene, copies)
+      state.game.set_guess(pot, gene, copies, state.cross)
     }
   }
 
