@@ -49,6 +49,19 @@ pub fn App.type_guess(edit self, copies: Copies?) {
   }
 }
 
+// Takes back the latest change to the table, and returns to where it was made. But as with a guess,
+// a held pair stays, or the next key could sow or choose one that the player didn't name.
+pub fn App.undo(edit self) {
+  change = @game.undo() else {
+    @notice = "Nothing to undo."
+    return
+  }
+
+  @pot = change.pot
+  @gene = change.gene
+  if not @is_held { @cross = change.cross_before }
+}
+
 pub fn App.name_parent(edit self, pot: Pot) {
   claim if old @first_parent is none { @first_parent == pot }
   claim if old @first_parent is some(first) and first != pot {

@@ -155,6 +155,7 @@ fn table_keys(edit state: App) {
   // Some terminals send Backspace as Ctrl-H.
   is_backspace = ui.is_pressed(:backspace) or ui.is_pressed(:char('h'), mods: :ctrl)
   if is_backspace or ui.is_pressed(:delete) or ui.is_pressed(:char(' ')) { state.type_guess(none) }
+  if ui.is_pressed(:char('u')) { state.undo() }
 }
 
 fn cross_keys(edit state: App) {

@@ -208,10 +208,11 @@ test "a guess doesn't change the pair that I named for the request" {
 
 // The garden has room, is full or is closed. The named pair was sown before or wasn't, and a box or
 // a first letter may be waiting. After each key, a guess for A turns to A×B unless a pair is held.
+// There's also a change to undo, which was made with A×B on show.
 test "a named pair stays until a key sows it, names another or leaves it by Tab, and no longer" {
   set_time_limit(120s)
   var before = App.new(1)
-  garden = "abscdscesefs" + each("", "ssss", open_request)
+  garden = "3abscdscesefs" + each("", "ssss", open_request)
   named = each(Cross { mother: :c, father: :e }, Cross { mother: :d, father: :f })
   waiting = each("", "c", "?", "q", "r", "\r", "w", "wy")
   _ = type_keys(edit before, "{garden}{named.mother.letter}{named.father.letter}{waiting}")
@@ -345,7 +346,7 @@ test "whatever is pressed, the request and the answers wait for their stage" (
 test "no key loses what was grown, and each step that can't be undone is asked about first" {
   set_time_limit(120s)
   var before = App.new(1)
-  start = each("", "scds", "ssssssss", "s{open_request}")
+  start = "3" + each("", "scds", "ssssssss", "s{open_request}")
   _ = type_keys(edit before, start + each("", "e", "?", "q", "r", "ry", "\r", "w", "wy"))
   puzzle = screens.answers(before.game).puzzle
   for key in screens.active_keys(edit before) {
@@ -384,9 +385,9 @@ test "the same sowings give the same seedlings, whatever is typed between them" 
 
 test "on a small terminal, no key changes the game, whatever box was open" {
   var state = App.new(1)
-  _ = type_keys(edit state, each("s", "sw", "sr", "sry\r", "sry\r\r", "sry\r\ry"))
+  _ = type_keys(edit state, "4" + each("s", "sw", "sr", "sry\r", "sry\r\r", "sry\r\ry"))
   before = copy state.game
-  for keys in ["3", "cd", "s", "\t", "y", "w", "y", "r", "\r", "y", "n", " ", "?", "\x1b"] {
+  for keys in ["3", "u", "cd", "s", "\t", "y", "w", "y", "r", "\r", "y", "n", " ", "?", "\x1b"] {
     expect type_keys(edit state, keys, (79, 24)).contains("Please enlarge")
     expect (state.game.number, state.game.stage) == (before.number, before.stage)
     expect state.game.garden == before.garden and state.game.guesses == before.guesses

@@ -1,0 +1,120 @@
+// Undo, as it's seen and used on the screen. Each game is of puzzle 1.
+import ./screens { eight_rows, true_table }
+
+const down = "\x1b[B"
+const right = "\x1b[C"
+
+// These open the request, confirm that, and close its note.
+const open_request = "ry\r"
+
+fn state_after(keys: Str) -> App {
+  var state = App.new(1)
+  _ = screens.type_keys(edit state, keys)
+  state
+}
+
+fn screen_after(keys: Str) -> Text {
+  var state = App.new(1)
+  screens.type_keys(edit state, keys).text()
+}
+
+// Each plant's four cells, with the cursor's in brackets.
+fn table_after(keys: Str) -> Text {
+  var state = App.new(1)
+  screen = screens.type_keys(edit state, keys)
+  Pot.all.map(pot => screens.strip(screen, 3 + Int(pot), 20, 42).text.replace(" ", "")).join(" ")
+}
+
+fn status_after(keys: Str) -> Text { screen_after(keys).lines()[22].trim() }
+
+test "with no change left, u only says so, until the next key" {
+  start = each("", "4u", "abscdjl", "sc", open_request)
+  (before, after) = (screen_after(start), screen_after(start + "u"))
+  expect status_after(start + "u") == "Nothing to undo."
+  expect after.lines()[..22] == before.lines()[..22] and after.lines()[23] == before.lines()[23]
+  expect screen_after(start + "uj") == screen_after(start + "j")
+}
+
+test "u brings back the old count, and then the blank" {
+  expect table_after("43u") == "[4]··· ···· ···· ···· ···· ····"
+  expect screen_after("43uu") == screen_after("")
+  expect status_after("43uuu") == "Nothing to undo."
+}
+
+test "typing the count that's there, or clearing a blank, isn't a change" {
+  expect table_after("44{right} u") == "[·]··· ···· ···· ···· ···· ····"
+  expect status_after("44{right} uu") == "Nothing to undo."
+}
+
+test "u moves the cursor to each change, and goes on with the earlier ones after a new one" {
+  keys = "4{right}3{down}2 {down}{down}"
+  expect table_after(keys + "u") == "43·· ·[2]·· ···· ···· ···· ····"
+  expect table_after(keys + "uu") == "43·· ·[·]·· ···· ···· ···· ····"
+  expect table_after(keys + "uuu") == "4[·]·· ···· ···· ···· ···· ····"
+  expect table_after(keys + "uuu1u") == "4[·]·· ···· ···· ···· ···· ····"
+  expect table_after(keys + "uuu1uu") == "[·]··· ···· ···· ···· ···· ····"
+}
+
+test "u brings back the pair that was on show before the guess turned from it" {
+  expect screen_after("abscds4").contains("╭ A×B: 18 seedlings")
+  expect screen_after("abscds4u").contains("╭ C×D: 18 seedlings")
+  expect screen_after("abscds4u") == screen_after("abscds")
+}
+
+test "the standings and verdicts follow u, all the way back to the blank table" {
+  keys = "{eight_rows}{true_table}30"
+  expect screen_after(keys).contains("Colors impossible")
+  expect screen_after(keys + "u").contains("Colors 10^5× worse")
+  expect screen_after(keys + "uu").contains("Colors 38× worse")
+  expect screen_after(keys + "uu").count("✓ fits") == 8
+  expect screen_after(keys + "uu" + "u".repeat(24)) == screen_after(eight_rows)
+}
+
+test "u works after the request is opened, and the odds follow" {
+  keys = eight_rows + open_request + true_table
+  expect screen_after(keys).contains("A×D    25.0%")
+  expect screen_after(keys + "l2").contains("A×D    41.7%")
+  expect screen_after(keys + "l2u").contains("A×D    25.0%")
+}
+
+test "u does nothing while a box is open" {
+  box = each("?", "q", "r", "ry", "w", "wy", "{open_request}\r")
+  expect state_after("s4{box}").dialog is not none
+  expect screen_after("s4{box}u") == screen_after("s4{box}")
+  expect table_after("s4{box}u\x1b") == "[4]··· ···· ···· ···· ···· ····"
+}
+
+test "a first letter goes on waiting" {
+  expect table_after("4?u\r") == "[4]··· ···· ···· ···· ···· ····"
+  expect table_after("4?u\rcud") == "[·]··· ···· ···· ···· ···· ····"
+  expect screen_after("4?u\rcud").contains("╭ C×D: not sown")
+  expect screen_after("cud").contains("╭ C×D: not sown")
+}
+
+test "u does nothing after the final choice, and a new puzzle has nothing to undo" {
+  keys = "{open_request}4df\ry"
+  expect screen_after(keys).contains("Table: 1 of 24")
+  expect screen_after(keys + "u") == screen_after(keys)
+  expect status_after(keys + "nu") == "Nothing to undo."
+}
+
+test "u doesn't change a pair that I've named, so that's the one that I sow or choose" {
+  expect screen_after("4cdu") == screen_after("cd")
+  expect state_after("abs43cduu4s").game.sown_crosses().map(cross => cross.title())
+    == ["A×B", "C×D"]
+  expect screen_after("{open_request}4dfu\r").contains("Choose D×F?")
+}
+
+test "a named pair that I've since sown or left comes back on show, and isn't held again" {
+  keys = "abscd4" + each("s\t", "\t")
+  expect screen_after(keys).contains("╭ A×B:")
+  expect screen_after(keys + "u").contains("╭ C×D:")
+  expect screen_after(keys + "u4").contains("╭ A×B:")
+}
+
+test "u gives back no row or page, and doesn't seal the request again" {
+  moves = "abscdswy\r{open_request}"
+  game = state_after("4{moves}u").game
+  expect game.guess(:a).cell(:red) is none and game.garden == state_after(moves).game.garden
+  expect game.pages_read == [Pot.a] and game.stage == :choosing
+}
