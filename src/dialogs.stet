@@ -73,7 +73,7 @@ fn help(edit state: App) {
     )
     ui.column(() => {
       step("1. Sow", "Press two letters, then s. There's room for {games.garden_rows} rows.")
-      step("2. Guess", "Move with the arrows, and type 0 to 4. Space clears.")
+      step("2. Guess", "Move with the arrows. Type 0 to 4. Space clears, u undoes.")
       step("3. Compare", "Tab goes through your crosses. Look for a mirror image.")
       step("4. Choose", "Press r to stop sowing and see which flower is wanted,")
       step("", "then pick its parents. You're scored on their true odds.")

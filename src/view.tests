@@ -417,6 +417,11 @@ test "the help explains the standing, and says that the truth needn't be best" {
   expect screen.contains("The true counts aren't always the best ones.")
 }
 
+test "the help names u, with the table's other keys" {
+  expect words_from(screen_after("?"), "2. Guess")
+    == "Move with the arrows. Type 0 to 4. Space clears, u undoes."
+}
+
 // A box that's too tall scrolls, so its first row and its last wouldn't both be seen.
 test "all of the help fits on 80 by 24" {
   screen = screen_after("?")
