@@ -1,4 +1,6 @@
 // Undo, as it's seen and used on the screen. Each game is of puzzle 1.
+import random
+import ./guesses { Guess }
 import ./screens { eight_rows, true_table }
 
 const down = "\x1b[B"
@@ -117,4 +119,38 @@ test "u gives back no row or page, and doesn't seal the request again" {
   game = state_after("4{moves}u").game
   expect game.guess(:a).cell(:red) is none and game.garden == state_after(moves).game.garden
   expect game.pages_read == [Pot.a] and game.stage == :choosing
+}
+
+// The model keeps the whole interface as it was before each key that changed the table.
+test "whatever else is pressed, u goes back through the earlier tables, and no other key does" {
+  set_time_limit(120s)
+  var state = App.new(1), rng = random.new(each(0..4)), earlier = List<App>(), undone = 0
+  for _ in 0..200 {
+    keys = screens.active_keys(edit state)
+    before = copy state
+    key = keys[rng.below(keys.size)]
+    is_undo = rng.chance(0.1) or key is :key(:char('u'), _)
+    _ = if is_undo { screens.type_keys(edit state, "u") } else { screens.press(edit state, key) }
+
+    if state.game.stage is :finished(_) {
+      state = App { ..before, dialog: none }
+    } else if not is_undo {
+      if state.game.guesses != before.game.guesses { earlier.push(before) }
+    } else if before.dialog is none and earlier.pop() is some(wanted) {
+      expect state.game.guesses == wanted.game.guesses
+      expect (state.pot, state.gene) == (wanted.pot, wanted.gene)
+      expect state.cross == if before.is_held { before.cross } else { wanted.cross }
+      undone += 1
+    } else {
+      expect state.game.guesses == before.game.guesses
+    }
+  }
+
+  expect undone >= 5
+  for wanted in reverse earlier {
+    state.undo()
+    expect state.game.guesses == wanted.game.guesses
+  }
+
+  expect state.game.guesses == [Guess {}; 6] and state.game.undo() is none
 }

@@ -61,4 +61,13 @@ fn main() {
     ("w", "The true count."),
     (keys, "Garden: 8 rows left"),
   ])
+
+  // Undo has no limit, so the first of 1,001 changes is still there to come back to.
+  (changes, undos) = ("01".repeat(500), "u".repeat(1000))
+  play("{program} --puzzle 1", [
+    ("\r4l", "4    [·]"),
+    (changes + "j", "4     1 "),
+    (undos, "4    [·]"),
+    ("uu", "Nothing to undo."),
+  ])
 }
