@@ -42,6 +42,12 @@ pub fn App.move_cursor(edit self, right: Int, down: Int) {
 pub fn App.type_guess(edit self, copies: Copies?) {
   claim if old @is_held { @is_held and @cross == old @cross }
 
+  // A change is kept with the cursor's cell, and the pair that was on show before any turn.
+  claim if @game.guesses != old @game.guesses {
+    @game.changes.last() is some(change)
+      and (change.pot, change.gene, change.cross_before) == (@pot, @gene, old @cross)
+  }
+
   @game.set_guess(@pot, @gene, copies, @cross)
   if @is_held or @cross.involves(@pot) { return }
   if @game.sown_crosses().first_where(cross => cross.involves(@pot)) is some(cross) {
@@ -52,6 +58,16 @@ pub fn App.type_guess(edit self, copies: Copies?) {
 // Takes back the latest change to the table, and returns to where it was made. But as with a guess,
 // a held pair stays, or the next key could sow or choose one that the player didn't name.
 pub fn App.undo(edit self) {
+  claim @is_held == old @is_held and @first_parent == old @first_parent
+  claim if @is_held { @cross == old @cross }
+  claim if old @game.stage is not :finished(_) and (old @game.changes).last() is some(change) {
+    (old @game).earlier_tables() == @game.earlier_tables() + [@game.guesses]
+      and (@pot, @gene) == (change.pot, change.gene)
+      and (@is_held or @cross == change.cross_before)
+  } else {
+    identical(self, App { ..old self, notice: @notice })
+  }
+
   change = @game.undo() else {
     @notice = "Nothing to undo."
     return

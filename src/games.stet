@@ -52,6 +52,18 @@ pub type Game {
   // At most three plants' pages are read, and one that has been read stays so.
   claim @pages_read.size <= 3
   claim every method { (old @pages_read).is_prefix_of(@pages_read) }
+  // Going back through the changes alters the table at each step, and ends at the blank one.
+  claim starts_blank_and_keeps_changing(@earlier_tables() + [@guesses])
+  // A move leaves the table and the earlier ones alone, or adds the table that it replaces to them,
+  // or goes back to the newest of them. So none is ever lost or made up.
+  claim every method {
+    if @guesses == old @guesses {
+      @earlier_tables() == (old self).earlier_tables()
+    } else {
+      @earlier_tables() == (old self).earlier_tables() + [old @guesses]
+        or (old self).earlier_tables() == @earlier_tables() + [@guesses]
+    }
+  }
   // Nothing is sown once the request has been seen, and nothing changes once the answers have.
   claim every method {
     match old @stage {
@@ -68,6 +80,22 @@ spec fn is_true_row(puzzle: Puzzle, row: Row) -> Bool {
   }
 }
 
+// The table before each change that's left, oldest first.
+pub spec fn Game.earlier_tables(self) -> [[Guess; 6]] { tables_before(@guesses, @changes) }
+
+spec fn tables_before(latest: [Guess; 6], changes: [Change]) -> [[Guess; 6]] {
+  claim result.size == changes.size
+
+  last = changes.last() else return []
+  var before = latest
+  before[Int(last.pot)].set(last.gene, last.copies_before)
+  tables_before(before, changes[..changes.size - 1]) + [before]
+}
+
+spec fn starts_blank_and_keeps_changing(tables: [[Guess; 6]]) -> Bool {
+  tables.first() == [Guess {}; 6] and every at in 1..tables.size { tables[at - 1] != tables[at] }
+}
+
 // The same number always deals the same puzzle.
 pub fn Game.new(number: Size) -> Game {
   claim result.puzzle.is_well_dealt()
@@ -75,7 +103,7 @@ pub fn Game.new(number: Size) -> Game {
   // Nothing is sown, guessed or revealed yet.
   claim result.number == number and result.stage == :sowing and result.garden.is_empty()
   claim every guess in result.guesses { guess == Guess {} }
-  claim result.pages_read.is_empty()
+  claim result.changes.is_empty() and result.pages_read.is_empty()
 
   var rng = random.new(number)
   puzzle = puzzles.deal(edit rng)
@@ -107,6 +135,15 @@ pub fn Game.set_guess(edit self, pot: Pot, gene: Gene, copies: Copies?, on_show:
     }
   }
 
+  // It counts as a change just if the table is different.
+  claim if @guesses == old @guesses {
+    @changes == old @changes
+  } else {
+    spec copies_before = (old self).guess(pot).cell(gene)
+    @changes == old @changes + [Change { pot, gene, copies_before, cross_before: on_show }]
+      and @earlier_tables() == (old self).earlier_tables() + [old @guesses]
+  }
+
   // Guessing has no effect on what's sown later.
   claim identical(self, Game { ..old self, guesses: @guesses, changes: @changes })
 
@@ -118,6 +155,14 @@ pub fn Game.set_guess(edit self, pot: Pot, gene: Gene, copies: Copies?, on_show:
 
 // Takes back the latest change and returns it, if there's one left and it isn't too late.
 pub fn Game.undo(edit self) -> Change? {
+  claim result == if @stage is :finished(_) { none } else { (old @changes).last() }
+  claim if result is some(change) {
+    old @changes == @changes + [change]
+      and (old self).earlier_tables() == @earlier_tables() + [@guesses]
+  } else {
+    identical(self, old self)
+  }
+
   // No row or page is given back.
   claim identical(self, Game { ..old self, guesses: @guesses, changes: @changes })
 
