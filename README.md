@@ -31,6 +31,7 @@ It needs a UTF-8 terminal of at least 80 by 24, and looks best with 256 colors.
 | two of `a` to `f`, then `s` | Pair two plants, and sow a row of 18 seeds |
 | arrows or `h` `j` `k` `l` | Move around the table |
 | `0` to `4`, Space or Backspace | Guess a count, or clear it |
+| `u` | Take back the latest change to the table |
 | Tab, Shift-Tab | Look at another cross |
 | `w` | Read the notebook's page for the cursor's plant |
 | `r` | Stop sowing, and open the request |
@@ -38,7 +39,9 @@ It needs a UTF-8 terminal of at least 80 by 24, and looks best with 256 colors.
 | `n`, `?`, `q` | New puzzle (at the end), help, quit |
 
 A pair that you name stays on show until you sow it, name another or press Tab or Shift-Tab. At other
-times, typing a guess turns to a sown cross of that plant.
+times, typing a guess turns to a sown cross of that plant, and `u` brings back the pair that was on
+show before the change. Each `u` goes back one more change, as far as the blank table, and puts the
+cursor on its cell. There's no redo.
 
 ## How sure you can be
 
@@ -101,8 +104,14 @@ are rare. Those three are tested in every case, as the next section says.
   the choice and the table are final at the end. A guess changes its own cell and nothing else, and
   sowing, opening the request and choosing leave the table alone. The game gives out no request while
   it's sealed, and no outcome before the final choice.
-- **A named pair** is held once its second letter is given, and a guess never changes or releases a
-  held pair. Sowing spends its row on the pair on show, and releases that just if a row was sown.
+- **Undo.** A guess counts as a change just if it alters the table. Until the final choice, each undo
+  brings back exactly the table from before the latest change that's left, and with none left the
+  table is blank. No other move loses an earlier table, and a new game has none. Undo gives back no
+  row or page, and leaves a first letter waiting. It puts the cursor on the change's cell, and brings
+  back the pair that was on show just before the change, unless one is held.
+- **A named pair** is held once its second letter is given, and neither a guess nor an undo changes or
+  releases a held pair. Sowing spends its row on the pair on show, and releases that just if a row was
+  sown.
 - **Dealing.** Every puzzle that's dealt keeps the rules for plants and requests in NOTES.md, including
   that only one table agrees with its flowers and true odds. The dealer checks those rules each time,
   and tries again until they hold. What's proved is that its check lets no bad puzzle through.
@@ -131,4 +140,6 @@ ahead in a copy, or read a fourth page in one.
   colors. So is rounding.
 - **The keys,** including the questions that come first, and that no key replaces a game in progress.
   Tab and Shift-Tab release a held pair, and no key does unless it's one of those or sows a row.
+  `u` undoes, but not while a box is open, and says so if there's nothing to undo. Random keys are
+  compared with a model that keeps every earlier table.
 - **That dealing finishes,** that its puzzles vary, and that a number always deals the same one.
