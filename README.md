@@ -64,64 +64,67 @@ and down turn through all six, with a ✓ on the true counts.
 
 ## What's proved
 
-The proofs are about the game's rules, and stop where the screen begins. They take as given which
-counts make which flower, how large the odds of a color or a shape are, and which counts of seedlings
-are rare. Those three are tested in every case, as the next section says.
+The proofs are about the game's rules. It's only tested that the screen shows what the game says, and
+that each key makes its own move and no other. The proofs also take three things as given, which are
+tested in every case: which counts make which flower, the odds of each color and shape, and how many
+seedlings it takes rare luck to get.
+
+Below, a *filling* is a way to fill in the blanks in your guesses.
 
 - **Seedlings.** Every seedling in the garden is one that its two real parents can have, by passing
   on two of their four copies of each gene.
 - **A parent's own flower** never contradicts a guess whose cells are each right or blank.
 - **Impossible.** A cross is judged on the seedlings of all of its rows, and no others. It's
-  impossible just if no way of filling in its parents' blanks could give them all. If each of their
-  cells is right or blank, it's never impossible. An impossible cross always has a color or a shape
-  that grew, and that no filling can give.
-- **Unlikely.** Otherwise it's unlikely just if every filling that could give them needs a rare count
-  of some color or shape. Any other cross is open while either parent has a blank, and then fits.
+  impossible exactly when no filling could give them all, and then some color or shape grew that no
+  filling can give. It's never impossible if its parents' cells are each right or blank.
+- **Unlikely.** A possible cross is unlikely exactly when every filling that could give its seedlings
+  needs rare luck in some color or shape. Any other is open while a parent has a blank, and then fits.
 - **Expected seedlings.** The range for a color, a shape or a whole flower includes the odds of every
   filling, and each of its ends is the odds of some filling.
-- **Standings.** A trait is unfinished just if one of its cells is blank. Otherwise it's impossible
-  just if those counts couldn't give some seedling, and failing that `≠` just if some plant would
-  bloom differently. True counts are never impossible or `≠`. How much worse a table is, and whether
-  it's the best, is only tested.
-- **Pages.** A count is ruled out just if no table that has it could give all the flowers and
-  seedlings, so a true count never is. The reason is the plant's own flower if that's enough, and
-  otherwise the first-sown cross that rules it out, as one always does. A count is certain just if the
-  other four are ruled out. The percentages are only tested.
-- **Three pages.** Until the final choice, the game only gives out the pages that were read, which
-  are at most three, and stay read. Reading one changes nothing else in the game, and a new game has
-  none read.
-- **Only what you've seen is weighed.** Two games with the same flowers and garden have the same
-  pages, and with the same table too, the same standings.
-- **The score** is the chosen pair's true odds as a percentage of the best pair's, rounded down, but
-  at least 1 if those odds are above zero. It's 0 just if the pair can't give the requested flower, and
-  100 just if no pair has better odds. Some pair can always give that flower.
-- **The odds at the end** that the game gives for each pair are those of its two real parents. They
-  equal the best odds just if no pair is better. Rounding them and drawing the stars is only tested.
+- **Standings.** Colors and Shapes each show the first of these that applies: `unfinished` if a cell is
+  blank, `impossible` if the counts couldn't give some seedling, and `≠` if some plant would bloom
+  differently. They show none of these otherwise, so true counts are never `impossible` or `≠`.
+  Whether a table is the best, or how much worse, is only tested.
+- **Pages.** A count is ruled out exactly when no table that has it could give all the flowers and
+  seedlings, so a true count never is. The page blames the plant's own flower if that's enough, and
+  otherwise the first-sown cross that rules the count out. A count is certain exactly when the other
+  four are ruled out. The percentages are only tested.
+- **Three pages.** Until the final choice, the game gives out at most three plants' pages, and you can
+  always reopen those. Reading one changes nothing else, and a new game has none read.
+- **Only what you've seen is weighed.** Pages depend only on the six plants' flowers and the garden.
+  Standings depend only on those and your table.
+- **The score** is your pair's true odds as a percentage of the best pair's, rounded down. It's 0 if
+  your pair can't give the requested flower, and otherwise at least 1. It's 100 exactly when no pair
+  has better odds. Some pair can always give that flower.
+- **The odds at the end** are those of each pair's two real parents, and the best odds are the highest
+  of them. Rounding them and drawing the stars is only tested.
 - **The garden** never has more than eight rows of 18. Sowing adds a row whenever there's room and the
   request is sealed.
 - **A game only moves on.** It starts with an empty garden, a blank table and a sealed request. No
   move changes a grown row, the plants or the request. Nothing is sown once the request is open, and
-  the choice and the table are final at the end. A guess changes its own cell and nothing else, and
-  sowing, opening the request and choosing leave the table alone. The game gives out no request while
-  it's sealed, and no outcome before the final choice.
-- **Undo.** A guess counts as a change just if it alters the table. Until the final choice, each undo
-  brings back exactly the table from before the latest change that's left, and with none left the
-  table is blank. No other move loses an earlier table, and a new game has none. Undo gives back no
-  row or page, and leaves a first letter waiting. It puts the cursor on the change's cell, and brings
-  back the pair that was on show just before the change, unless one is held.
-- **A named pair** is held once its second letter is given, and neither a guess nor an undo changes or
-  releases a held pair. Sowing spends its row on the pair on show, and releases that just if a row was
-  sown.
+  once you've chosen, your choice and your table are final. The game gives out no request while it's
+  sealed, and no answers before the final choice.
+- **Your table.** A guess changes its own cell and no other. Sowing, opening the request and choosing
+  leave the table alone.
+- **Undo.** Every guess that alters the table can be taken back, until the final choice. Undo brings
+  back exactly your earlier tables, newest first, and ends at the blank one. It gives back no row or
+  page. It puts the cursor on the changed cell, and shows the pair that was on show before the change,
+  unless a named pair is staying on show. A half-named pair goes on waiting for its second letter.
+- **A named pair** stays on show through any guess or undo. Sowing spends its row on the pair on show,
+  and ends that pair's stay only if a row was sown.
 - **Dealing.** Every puzzle that's dealt keeps the rules for plants and requests in NOTES.md, including
   that only one table agrees with its flowers and true odds. The dealer checks those rules each time,
   and tries again until they hold. What's proved is that its check lets no bad puzzle through.
 
-The compiler also checks who reads the hidden counts. Outside the module that deals them, they're
-only read to show a parent's flower, to grow seedlings and for the outcome. Drawing the board can't
-sow, open the request or choose, even in a copy of the game. Nor can it show a page. Nothing on the
-screen can deal the same puzzle again from its number to look at that one's answers. The dialogs and
-keys do have to make those three moves, and to read pages, so it's only tested that they don't look
-ahead in a copy, or read a fourth page in one.
+The compiler also checks what can get at the answers:
+
+- Once they're dealt, the hidden counts are only read to show a parent's flower, to grow seedlings and
+  for the final result.
+- Drawing the board can't sow, open the request, choose or show a page, even in a copy of the game.
+  The keys and boxes have to do those things, so it's only tested that they don't use a copy to look
+  ahead, or to read a fourth page.
+- The screen can only deal a puzzle by starting a new game, as `n` does. That it picks a random number,
+  and doesn't deal the same puzzle again, is neither proved nor tested.
 
 ## What's only tested
 
@@ -139,7 +142,7 @@ ahead in a copy, or read a fourth page in one.
   explanations, odds, standings, pages and answers are checked in place, many of them with their
   colors. So is rounding.
 - **The keys,** including the questions that come first, and that no key replaces a game in progress.
-  Tab and Shift-Tab release a held pair, and no key does unless it's one of those or sows a row.
+  A named pair stays on show until a key sows it or names another, or Tab or Shift-Tab is pressed.
   `u` undoes, but not while a box is open, and says so if there's nothing to undo. Random keys are
   compared with a model that keeps every earlier table.
 - **That dealing finishes,** that its puzzles vary, and that a number always deals the same one.
