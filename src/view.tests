@@ -8,6 +8,7 @@ const up = "\x1b[A"
 const down = "\x1b[B"
 const right = "\x1b[C"
 const left = "\x1b[D"
+const shift_tab = "\x1b[Z"
 
 // Types these keys, and returns the text on the screen.
 fn type_keys(edit state: App, keys: Str, size: (Int, Int) = (80, 24)) -> Text {
@@ -119,7 +120,7 @@ test "a full garden says so" {
 
 test "Tab and Shift-Tab go around the sown crosses" {
   expect sown("sscdsefs\t\ts").last() == "C×D"
-  expect sown("sscdsefs\t\x1b[Zs").last() == "E×F"
+  expect sown("sscdsefs\t{shift_tab}s").last() == "E×F"
   expect sown("\ts") == ["A×B"]
 }
 
@@ -204,6 +205,34 @@ test "sowing a named pair releases it, and so does Tab" {
 test "a guess doesn't change the pair that I named for the request" {
   expect screen_after("abs{open_request}df4\r").contains("Choose D×F?")
   expect screen_after("abs{open_request}df4\ry").contains("Score: 100 of 100")
+}
+
+test "a guess doesn't change the pair that I tabbed to for the request" {
+  keys = "abs{open_request}{shift_tab}4"
+  expect words_from(screen_after(keys), "│A") == "✿ crimson flat [4] · · ·"
+  expect screen_after(keys).contains("╭ E×F:")
+  expect screen_after(keys + "\r").contains("Choose E×F?")
+  expect screen_after(keys + "\ry").contains("Score: 6 of 100")
+}
+
+test "u doesn't change the pair that I tabbed to for the request, and the next one stays too" {
+  keys = "abs{open_request}4{shift_tab}u"
+  expect words_from(screen_after(keys), "│A") == "✿ crimson flat [·] · · ·"
+  expect screen_after(keys).contains("╭ E×F:")
+  expect screen_after(keys + shift_tab + each("", "3", "3 ")).contains("╭ D×F:")
+}
+
+test "once the request is open, Tab takes over from a named pair, and a name from Tab" {
+  keys = "abs{open_request}cd\t4"
+  expect screen_after(keys).contains("╭ C×E:")
+  expect screen_after(keys + "bf3").contains("╭ B×F:")
+}
+
+test "Tab holds nothing before the request is opened, and opening it neither holds nor releases" {
+  then = each("", open_request)
+  expect screen_after("abscds\t\t{then}").contains("╭ C×D:")
+  expect screen_after("abscds\t\t{then}4").contains("╭ A×B:")
+  expect screen_after("abscd{then}4").contains("╭ C×D:")
 }
 
 // The garden has room, is full or is closed. The named pair was sown before or wasn't, and a box or
