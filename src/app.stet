@@ -103,6 +103,9 @@ pub fn App.name_parent(edit self, pot: Pot) {
 // Looks at the next pair if `step` is 1, and the previous one if it's -1. Until the request is
 // open, that's among the ones that were sown.
 pub fn App.step_cross(edit self, step: Int) {
+  // While sowing, that's only a look. After that, it's a way to pick the final choice.
+  claim @is_held == (@game.stage is not :sowing)
+
   @first_parent = none
   @is_held = false
   listed = if @game.stage is :sowing { @game.sown_crosses() } else { crosses.all }

@@ -1,4 +1,5 @@
 // A Session runs the view with no terminal.
+import random
 import ./crosses { Cross }
 import ./flowers
 import ./guesses { Gene }
@@ -261,6 +262,44 @@ test "a named pair stays until a key sows it, names another or leaves it by Tab,
     state.pot = :a
     state.type_guess(4)
     expect state.cross == wanted
+  }
+}
+
+// The model works out my pick from the keys, and never looks at `is_held`. After each key, a guess
+// is tried for every plant, and so is u.
+test "however I picked a pair, typing and u leave it on show, and they turn from any other" {
+  set_time_limit(120s)
+  var state = App.new(1), rng = random.new(each(0..2)), picked: Cross? = none
+  _ = type_keys(edit state, "abs3cdsefs" + each("", open_request))
+  for _ in 0..100 {
+    keys = screens.active_keys(edit state)
+    key = keys[rng.below(keys.size)]
+    before = copy state
+    _ = screens.press(edit state, key)
+    if state.game.stage is :finished(_) { state = App { ..before, dialog: none } }
+
+    if state.game.garden != before.game.garden { picked = none }
+    if before.dialog is none and key is :key(:tab, _) {
+      picked = if state.game.request() is none { none } else { state.cross }
+    }
+
+    if before.dialog is none
+        and before.first_parent is some(first)
+        and key is :key(:char(letter), _) {
+      if Pot.from_name("{letter.lower_ascii()}") is some(second) and second != first {
+        picked = Cross.between(first, second)
+      }
+    }
+
+    for pot in Pot.all {
+      var typed = App { ..state, pot }
+      typed.type_guess(4)
+      expect if picked is some(pair) { typed.cross == pair } else { typed.cross.involves(pot) }
+    }
+
+    var undone = copy state
+    undone.undo()
+    expect undone.cross == (picked else state.game.changes.last()?.cross_before else state.cross)
   }
 }
 
