@@ -17,7 +17,8 @@
    pair can't give the requested flower, and 100 only if no pair is better. Some pair can always give it.
 6. I never get more garden than there is, and what I've grown never changes.
 7. The hidden counts stay hidden until I've chosen, and they never change during a game.
-8. Typing in my table never changes a pair that I've named and haven't since sown or left.
+8. Typing in my table never changes a pair that I've picked and haven't since sown or left. I pick a
+   pair by naming it, or by tabbing to it once the request is open.
 9. The odds that I'm shown at the end are the true ones, and only the best pairs get a star.
 10. However unlucky my seedlings were, the notebook never rules out a true count, and true counts never
     stand as `impossible` or `≠`.
@@ -66,6 +67,8 @@
   or Tab or Shift-Tab is pressed. That's so whether or not it was sown before, and both before and
   after the request is opened. A first letter that's taken back, or an `s` that sows nothing, doesn't
   release it.
+- Once the request is open, a pair that's reached by Tab or Shift-Tab is held in the same way. Before
+  that, they hold nothing. Opening the request neither holds a pair nor releases one.
 - While no pair is held, typing or clearing a guess turns to a sown cross of that plant, unless the
   pair on show includes it.
 - A change is a key that gives a cell a different count, or clears one that had a count. `u` takes back

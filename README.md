@@ -38,10 +38,10 @@ It needs a UTF-8 terminal of at least 80 by 24, and looks best with 256 colors.
 | Enter | Choose the pair on show for the request |
 | `n`, `?`, `q` | New puzzle (at the end), help, quit |
 
-A pair that you name stays on show until you sow it, name another or press Tab or Shift-Tab. At other
-times, typing a guess turns to a sown cross of that plant, and `u` brings back the pair that was on
-show before the change. Each `u` goes back one more change, as far as the blank table, and puts the
-cursor on its cell. There's no redo.
+You *pick* a pair by naming it, or by tabbing to it once the request is open. It then stays on show
+until you sow it, name another or press Tab or Shift-Tab. At other times, typing a guess turns to a
+sown cross of that plant, and `u` brings back the pair that was on show before the change. Each `u`
+goes back one more change, as far as the blank table, and puts the cursor on its cell. There's no redo.
 
 ## How sure you can be
 
@@ -109,9 +109,10 @@ Below, a *filling* is a way to fill in the blanks in your guesses.
 - **Undo.** Every guess that alters the table can be taken back, until the final choice. Undo brings
   back exactly your earlier tables, newest first, and ends at the blank one. It gives back no row or
   page. It puts the cursor on the changed cell, and shows the pair that was on show before the change,
-  unless a named pair is staying on show. A half-named pair goes on waiting for its second letter.
-- **A named pair** stays on show through any guess or undo. Sowing spends its row on the pair on show,
-  and ends that pair's stay only if a row was sown.
+  unless a picked pair is staying on show. A half-named pair goes on waiting for its second letter.
+- **A picked pair** stays on show through any guess or undo. Naming a pair picks it, and tabbing to one
+  does just if the request is open. Sowing spends its row on the pair on show, and ends that pair's
+  stay only if a row was sown.
 - **Dealing.** Every puzzle that's dealt keeps the rules for plants and requests in NOTES.md, including
   that only one table agrees with its flowers and true odds. The dealer checks those rules each time,
   and tries again until they hold. What's proved is that its check lets no bad puzzle through.
@@ -142,7 +143,7 @@ The compiler also checks what can get at the answers:
   explanations, odds, standings, pages and answers are checked in place, many of them with their
   colors. So is rounding.
 - **The keys,** including the questions that come first, and that no key replaces a game in progress.
-  A named pair stays on show until a key sows it or names another, or Tab or Shift-Tab is pressed.
+  A picked pair stays on show until a key sows it or names another, or Tab or Shift-Tab is pressed.
   `u` undoes, but not while a box is open, and says so if there's nothing to undo. Random keys are
-  compared with a model that keeps every earlier table.
+  compared with a model that keeps every earlier table, and with one that follows your pick.
 - **That dealing finishes,** that its puzzles vary, and that a number always deals the same one.

@@ -13,7 +13,8 @@ pub data App {
   gene: Gene = :red,
   // The pair that's being looked at, which needn't have been sown.
   cross: Cross = Cross { mother: :a, father: :b },
-  // The player named that pair by its letters, and hasn't since sown it or left it by Tab.
+  // The player picked that pair, by its letters or by Tab once the request was open, and hasn't
+  // since sown or left it.
   is_held: Bool = false,
   // A new pair is named by two letters. This is the first, until the second is typed.
   first_parent: Pot? = none,
@@ -56,7 +57,7 @@ pub fn App.type_guess(edit self, copies: Copies?) {
 }
 
 // Takes back the latest change to the table, and returns to where it was made. But as with a guess,
-// a held pair stays, or the next key could sow or choose one that the player didn't name.
+// a held pair stays, or the next key could sow or choose one that the player didn't pick.
 pub fn App.undo(edit self) {
   claim @is_held == old @is_held and @first_parent == old @first_parent
   claim if @is_held { @cross == old @cross }
@@ -107,7 +108,7 @@ pub fn App.step_cross(edit self, step: Int) {
   claim @is_held == (@game.stage is not :sowing)
 
   @first_parent = none
-  @is_held = false
+  @is_held = @game.stage is not :sowing
   listed = if @game.stage is :sowing { @game.sown_crosses() } else { crosses.all }
   if listed.is_empty() { return }
   next = if listed.find(@cross) is some(at) { at + step } else { 0 }

@@ -197,7 +197,7 @@ test "a letter that's taken back doesn't release a named pair" {
   expect screen.contains("C×D: not sown") and screen.contains("s sows 18 seeds of C×D.")
 }
 
-test "sowing a named pair releases it, and so does Tab" {
+test "sowing a named pair releases it, and so does Tab while the request is sealed" {
   expect screen_after("abscds4").contains("A×B: 18 seedlings")
   expect screen_after("abscdsab\t").contains("C×D: 18 seedlings")
   expect screen_after("abscdsab\t4").contains("A×B: 18 seedlings")
@@ -249,8 +249,15 @@ test "a named pair stays until a key sows it, names another or leaves it by Tab,
   for key in screens.active_keys(edit before) {
     var state = copy before, wanted = named
     _ = screens.press(edit state, key)
-    if state.game.garden != before.game.garden or (before.dialog is none and key is :key(:tab, _)) {
-      wanted = Cross { mother: :a, father: :b }
+    if state.game.garden != before.game.garden { wanted = Cross { mother: :a, father: :b } }
+    if before.dialog is none and key is :key(:tab, mods) {
+      at = crosses.all.find(named) else panic("every pair is listed")
+      neighbor = crosses.all[if mods == :shift { at - 1 } else { at + 1 }]
+      wanted = if before.game.stage is :sowing {
+        Cross { mother: :a, father: :b }
+      } else {
+        neighbor
+      }
     }
 
     if waiting == "c" and key is :key(:char(letter), _) {
