@@ -1,11 +1,5 @@
 # Notes
 
-## Open question
-- Should `u` take away a pair that I've named and haven't since sown or left? The ticket on undo brings
-  back the pair that was on show, but rule 8 says that typing in my table never changes a named one.
-  For now, rule 8 wins. After `4`, `cd`, `u`, the cell is blank and C×D is still on show, since `s` or
-  Enter would otherwise spend a row, or the final choice, on A×B.
-
 ## Rules that must always hold
 1. Every seedling gets exactly two of each parent's four copies of a gene, and any two are as likely
    as any other two.
@@ -17,8 +11,8 @@
    pair can't give the requested flower, and 100 only if no pair is better. Some pair can always give it.
 6. I never get more garden than there is, and what I've grown never changes.
 7. The hidden counts stay hidden until I've chosen, and they never change during a game.
-8. Typing in my table never changes a pair that I've picked and haven't since sown or left. I pick a
-   pair by naming it, or by tabbing to it once the request is open.
+8. Neither typing in my table nor `u` ever changes a pair that I've picked and haven't since sown or
+   left. I pick a pair by naming it, or by tabbing to it once the request is open.
 9. The odds that I'm shown at the end are the true ones, and only the best pairs get a star.
 10. However unlucky my seedlings were, the notebook never rules out a true count, and true counts never
     stand as `impossible` or `≠`.
@@ -73,7 +67,8 @@
   pair on show includes it.
 - A change is a key that gives a cell a different count, or clears one that had a count. `u` takes back
   the latest that's left, puts the cursor on its cell, and shows the pair that was on show just before
-  it, unless a pair is held now. It never asks, isn't itself a change, and can't be redone.
+  it, even if I've sown since, unless a pair is held now. It never asks, isn't itself a change, and
+  can't be redone.
 - `u` doesn't hold or release a pair, so one that I've since sown or left comes back on show unheld.
   Nor does it take back a row, a page, the opening of the request or a first letter that's waiting.
 - With no change left, `u` only says `Nothing to undo.`, until the next key. It does nothing while a box
@@ -86,6 +81,7 @@
   most three pairs have more than half of those odds.
 - The table can be changed until the final choice, and doesn't count toward the score.
 - Opening the request, the final choice, and quitting a game that has seedlings all ask first.
+- Alt and a letter are read as Esc and then that letter, so Alt-S sows.
 - Ctrl-C stops the program at once, without asking.
 - Nothing is saved. The same puzzle number and the same sowings, in order, give the same seedlings.
 - On a terminal that's smaller than 80 by 24, the game waits, and can only be quit.

@@ -107,6 +107,12 @@ test "u doesn't change a pair that I've named, so that's the one that I sow or c
   expect screen_after("{open_request}4dfu\r").contains("Choose D×F?")
 }
 
+test "with no pair held, u brings back the earlier pair though I've sown since, and the garden says so" {
+  expect table_after("4cdsu") == "[·]··· ···· ···· ···· ···· ····"
+  expect screen_after("4cdsu").contains("╭ A×B:")
+  expect screen_after("4cdsu").contains("s sows 18 seeds of A×B.")
+}
+
 test "a named pair that I've since sown or left comes back on show, and isn't held again" {
   keys = "abscd4" + each("s\t", "\t")
   expect screen_after(keys).contains("╭ A×B:")
