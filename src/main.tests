@@ -2,6 +2,9 @@
 import sockets { FakeSignals }
 import system { FakeEnv, FakeLog, FakeStdin, FakeStdout }
 import unix { FakeTerminal }
+import extra/tui { Color, Frame }
+import ./flowers { Form, Trait }
+import ./screens { strip }
 
 with Env = FakeEnv.new(),
   Log = FakeLog.new(),
@@ -56,4 +59,40 @@ test "--puzzle chooses the puzzle" {
 test "a bad puzzle number is refused" {
   Env.arguments = ["--puzzle", each("-1", "dahlia", "99999999999999999999")]
   expect main() == 2
+}
+
+// What a terminal with these variables shows of this puzzle, once the help is closed and these keys
+// are typed. Unlike a Session's frame, it has the colors that were really sent.
+fn screen_on(variables: [(Str, Str)], puzzle: Size, keys: Str) -> Frame {
+  run_as_written()
+  Env.vars = Map.of(variables, ((name, value)) => (copy name, copy value))
+  Env.arguments = ["--puzzle", "{puzzle}"]
+  Stdout.out.clear()
+  Stdin.after(1s, "\r{keys}")
+  Stdin.after(2s, "\x03")
+  expect main() == 130
+
+  var pane = tui.Pane.new(80, 24, 0)
+  _ = pane.push(Stdout.out.cut_bytes("\x1b[?1049l").0)  // That leaves the game's screen.
+  pane.frame(0)
+}
+
+// The color of this word in the field guide.
+fn guide_color(screen: Frame, color: Form) -> Color {
+  for row in 3..6 {
+    guide = strip(screen, row, 46, 79)
+    (before, after) = guide.text.cut_text("■ {color.name}")
+    if after is not none { return guide.styles[before.char_count()].color }
+  }
+
+  panic("the guide has no {color.name}")
+}
+
+test "with 16 colors, yellow and orange seedlings are told apart" {
+  screen = screen_on([("TERM", each("xterm", "screen", "linux"))], 1, "bcs")
+  (yellow, orange) = (guide_color(screen, :yellow), guide_color(screen, :orange))
+  row = strip(screen, 11, 5, 23).styles.map(style => style.color)
+  expect (row[0], row[1]) == (yellow, orange)
+  expect (row.count(color => color == yellow), row.count(color => color == orange)) == (5, 13)
+  expect Set.of(Trait.color.forms().map(color => guide_color(screen, color))).size == 5
 }
