@@ -4,7 +4,7 @@ import system { FakeEnv, FakeLog, FakeStdin, FakeStdout }
 import unix { FakeTerminal }
 import extra/tui { Color, Frame }
 import ./flowers { Form, Trait }
-import ./screens { strip }
+import ./screens { legend, strip }
 
 with Env = FakeEnv.new(),
   Log = FakeLog.new(),
@@ -95,4 +95,86 @@ test "with 16 colors, yellow and orange seedlings are told apart" {
   expect (row[0], row[1]) == (yellow, orange)
   expect (row.count(color => color == yellow), row.count(color => color == orange)) == (5, 13)
   expect Set.of(Trait.color.forms().map(color => guide_color(screen, color))).size == 5
+}
+
+// The first puzzle whose request has this color.
+fn puzzle_wanting(color: Form) -> Size {
+  var number = 0
+  while screens.answers(Game.new(number)).puzzle.request.color != color { number += 1 }
+  number
+}
+
+fn is_pixel(char: Char) -> Bool { char is '█' | '▀' | '▄' }
+
+// The color of each pixel in the picture of a flower.
+fn pixels(screen: Frame) -> List<Color> {
+  var found = List<Color>()
+  for run in screen.runs().flat_map(row => row) {
+    for char in run.text.chars {
+      if is_pixel(char) { found.push(run.style.color) }
+      if is_pixel(char) and run.style.background != :usual { found.push(run.style.background) }
+    }
+  }
+
+  found
+}
+
+// The other tests check the screen in 256 colors, so that says which cells show which flower color.
+// The keys stop at the garden, a page, the request's note, the list of pairs and the result.
+test "with 16 colors, each flower color is its own, and the same wherever it's shown" {
+  set_time_limit(120s)
+  (sixteen, colors) = ([("TERM", "xterm")], Trait.color.forms())
+  wanted = each(colors)
+  (keys, has_picture) =
+    each(("", false), ("wy", false), ("ry", true), ("ry\r", false), ("ry\r\ry", true))
+  (puzzle, sowing) = (puzzle_wanting(wanted), "abscdsefs")
+
+  guide = screen_on(sixteen, puzzle, "")
+  shown = colors.map(color => guide_color(guide, color))
+  expect Set.of(shown).size == 5
+
+  screen = screen_on(sixteen, puzzle, sowing + keys)
+  full = screen_on([("TERM", "xterm-256color")], puzzle, sowing + keys)
+  for row in 0..24 {
+    (cells, full_cells) = (strip(screen, row, 0, 80), strip(full, row, 0, 80))
+    for column, char in full_cells.text.char_list() {
+      if char == ' ' or is_pixel(char) { continue }
+      at = colors.find_where(color => legend(color).1 == full_cells.styles[column].color)
+        else continue
+      expect cells.styles[column].color == shown[at]
+    }
+  }
+
+  // A picture is of the wanted color, apart from a small eye that's of no flower's.
+  picture = pixels(screen)
+  eye = picture.filter(color => color != guide_color(guide, wanted))
+  expect picture.is_empty() != has_picture
+  expect 4 * eye.size <= picture.size and not eye.any(color => shown.has(color))
+}
+
+test "with 16 colors, a new puzzle has the same ones" {
+  (first, next) =
+    (screen_on([("TERM", "xterm")], 1, ""), screen_on([("TERM", "xterm")], 1, "ry\r\ryn"))
+  expect next.text().contains("Garden: 8 rows left")
+  for color in Trait.color.forms() { expect guide_color(next, color) == guide_color(first, color) }
+}
+
+test "with more colors, or with none, the flowers are drawn as the other tests see them" {
+  (variables, has_color) = each(
+    ([("TERM", "xterm-256color"), ("COLORTERM", "")], true),
+    ([("TERM", "xterm"), ("COLORTERM", "truecolor")], true),
+    ([("TERM", "xterm"), ("NO_COLOR", "1")], false),
+  )
+  keys = each("bcs", "ry")
+  var state = App.new(1)
+  (screen, asked_for) = (screen_on(variables, 1, keys), screens.type_keys(edit state, keys))
+  for row in 0..24 {
+    (cells, asked) = (strip(screen, row, 0, 80), strip(asked_for, row, 0, 80))
+    expect cells.text == asked.text
+    for column, char in asked.text.char_list() {
+      if char == ' ' { continue }
+      expect cells.styles[column].color
+        == if has_color { asked.styles[column].color } else { :usual }
+    }
+  }
 }
