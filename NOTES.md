@@ -21,6 +21,7 @@
 13. Pressing `u` again and again brings back exactly the tables that I had before each change that's
     left, newest first, and ends at the blank one.
 14. Once I've chosen, my table is final.
+15. On a terminal that shows color, no two flower colors are drawn alike.
 
 ## Other rules
 - A plant can't be crossed with itself, and A×B is the same cross as B×A. Rows of one cross are pooled.
@@ -28,6 +29,9 @@
 - A guess is unlikely if, for some color or shape, a count as high as the observed one, or as low,
   would come up less than once in 200 tries. A right guess now and then gets this label too, and the
   help says so.
+- With 16 colors, white is the terminal's text color, yellow is bright yellow, pink is bright magenta,
+  orange is dark yellow and crimson is bright red, wherever they're shown. So a flower's picture has
+  gaps in place of shading, and a green eye.
 - All of the help fits on 80 by 24.
 - The six parents' own flowers are shown, as a first clue. A guess that contradicts one gets ≠, and
   that never makes it impossible. Verdicts and expected ranges don't use that flower to fill in blanks.

@@ -142,6 +142,8 @@ The compiler also checks what can get at the answers:
 - **That the screen shows what the game says.** In sample games, the seedlings, counts, bars, marks,
   explanations, odds, standings, pages and answers are checked in place, many of them with their
   colors. So is rounding.
+- **That the five flower colors differ,** with 16 colors as with 256, and that with 16 each is the same
+  wherever it's shown, pictures included. That's checked in what's sent to the terminal.
 - **The keys,** including the questions that come first, and that no key replaces a game in progress.
   A picked pair stays on show until a key sows it or names another, or Tab or Shift-Tab is pressed.
   `u` undoes, but not while a box is open, and says so if there's nothing to undo. Random keys are

@@ -1,5 +1,6 @@
 // The styles and small pieces of text that the panels share. Whatever color says is also said by a
 // word or a symbol, except in the garden, whose colors are counted in the panel beside it.
+import colors { ColorSupport }
 import extra/term_ui as ui
 import extra/tui { Color, Run, Style }
 import ./flowers { Flower, Form }
@@ -53,14 +54,35 @@ expect share_of(18, Forecast { low: 540, high: 540, outcomes: 1296 }) == "7.5"
 expect share_of(18, Forecast { low: 36, high: 540, outcomes: 1296 }) == "0.5-8"
 expect share_of(18, Forecast { low: 6, high: 36, outcomes: 1296 }) == "<0.1-1"
 
-// White is the terminal's own text color, so that it shows on a light background too.
-pub table tint(form: Form) -> Color {
-  :white                                 => :usual
-  :yellow                                => :numbered(220)
-  :pink                                  => :numbered(212)
-  :orange                                => :numbered(208)
-  :crimson                               => :numbered(161)
-  :flat or :ruffled or :spiky or :pompon => :numbered(71)
+// The terminal that's being drawn on. One with 16 colors is sent the nearest that it has to any
+// other, which can be the same for two flowers, so theirs are chosen by hand.
+pub port Palette {
+  has_only_16() -> Bool
+}
+
+pub data TerminalPalette { support: ColorSupport }
+
+pub TerminalPalette is Palette {
+  fn has_only_16(self) -> Bool { @support is :ansi16 }
+}
+
+// This is for the tests that have no terminal.
+default Palette = TerminalPalette { support: :true_color }
+
+// Each form's color among 256, and among 16, where dark yellow has to pass for orange. White is the
+// terminal's own text color, so that it shows on a light background too.
+table tints(form: Form) -> (Color, Color) {
+  :white                                 => (:usual, :usual)
+  :yellow                                => (:numbered(220), :numbered(11))
+  :pink                                  => (:numbered(212), :numbered(13))
+  :orange                                => (:numbered(208), :yellow)
+  :crimson                               => (:numbered(161), :numbered(9))
+  :flat or :ruffled or :spiky or :pompon => (:numbered(71), :green)
+}
+
+pub fn tint(form: Form) -> Color {
+  (of_256, of_16) = tints(form)
+  if Palette.has_only_16() { of_16 } else { of_256 }
 }
 
 table symbol(form: Form) -> Str {

@@ -34,6 +34,8 @@ fn rows(flower: Flower) -> List<List<Run>> {
 fn cell(top: Color?, bottom: Color?) -> Run {
   match (top, bottom) {
     (some(color), some(background)) if color == background => ink.run("█", Style { color })
+    // Among 16 colors, a petal is never the background, which can't be relied on to match the text.
+    (some(:green), some(color)) => ink.run("▄", Style { color, background: :green })
     (some(color), some(background)) => ink.run("▀", Style { color, background })
     (some(color), none) => ink.run("▀", Style { color })
     (none, some(color)) => ink.run("▄", Style { color })
@@ -45,7 +47,17 @@ fn pixel(flower: Flower, x: Int, y: Int) -> Color? {
   (across, down) = (F64(x - size / 2), F64(y - size / 2))
   radius = (across * across + down * down).sqrt() / (F64(size) / 2.0)
   shade = try shade_at(flower.shape, radius, down.atan2(across) / tau)
+  if ink.Palette.has_only_16() { return among_16(flower.color, shade) }
   Color.numbered(if shade is :eye { eye_color } else { palette(flower.color)[Int(shade)] })
+}
+
+// With 16 colors, a lighter or darker shade would be another flower's, and so would a brown eye.
+fn among_16(color: Form, shade: Shade) -> Color? {
+  match shade {
+    :light | :middle => ink.tint(color)
+    :dark => none
+    :eye => Color.green
+  }
 }
 
 // This is 1 along the middle of each of `count` petals, and 0 between two.
@@ -94,8 +106,12 @@ fn pompon(radius: F64, turn: F64) -> Shade? {
 
 test "every flower has a picture of its own" {
   var pictures = List<List<List<Run>>>()
-  for color in flowers.Trait.color.forms() {
-    for shape in flowers.Trait.shape.forms() { pictures.push_unique(rows(Flower { color, shape })) }
+  with ink.Palette = ink.TerminalPalette { support: each(:ansi16, :ansi256) } {
+    for color in flowers.Trait.color.forms() {
+      for shape in flowers.Trait.shape.forms() {
+        pictures.push_unique(rows(Flower { color, shape }))
+      }
+    }
   }
 
   expect pictures.size == 20
@@ -106,4 +122,16 @@ test "a picture's petals have the color of the flower's name" {
   color = each(Form.yellow, :pink, :orange, :crimson)
   picture = rows(Flower { color, shape: each(flowers.Trait.shape.forms()) })
   expect picture.any(row => row.any(run => run.style.color == ink.tint(color)))
+}
+
+// The board's tests only meet a few of the twenty flowers.
+test "with 16 colors, a picture has the color of the flower's name, and no other flower's" {
+  (color, shape) = (each(flowers.Trait.color.forms()), each(flowers.Trait.shape.forms()))
+  with ink.Palette = ink.TerminalPalette { support: :ansi16 } {
+    drawn = rows(Flower { color, shape }).flat_map(row => row).filter(run => run.text != " ")
+    expect drawn.all(run => run.style.background is :usual | :green)
+    for other in flowers.Trait.color.forms() {
+      expect drawn.any(run => run.style.color == ink.tint(other)) == (other == color)
+    }
+  }
 }
