@@ -485,6 +485,25 @@ test "where the help explains unlikely, it says that a right guess can be called
   expect words_from(rows[at + 1], "A right guess") == "now and then gets this label too."
 }
 
+test "two crosses can be open though no filling suits both, so the help says each is judged alone" {
+  var state = App.new(1)
+  screen = type_keys(edit state, "absacsjll1l3j1h3")
+  expect words_from(screen, "│A×B").ends_with("… open")
+  expect words_from(screen, "│A×C").ends_with("… open")
+  for ball in 0..=4 {
+    for curl in 0..=4 {
+      var game = copy state.game
+      game.set_guess(:a, :ball, ball, state.cross)
+      game.set_guess(:a, :curl, curl, state.cross)
+      expect game.garden.any(row => game.verdict(row.cross) is :unlikely | :impossible)
+    }
+  }
+
+  (_, some(from_open)) =
+    type_keys(edit state, "?").cut_text("… open ") else panic("it has that mark")
+  expect from_open.cut_text("? unlikely").0.contains("Each cross is judged alone")
+}
+
 test "the help explains the standing, and says that the truth needn't be best" {
   screen = screen_after("?")
   expect words_from(screen, "Standing").starts_with("Colors and Shapes are each best, or like 38×")
