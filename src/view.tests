@@ -4,6 +4,7 @@ import ./crosses { Cross }
 import ./flowers
 import ./guesses { Gene }
 import ./screens
+import ./verdicts { Verdict }
 
 const up = "\x1b[A"
 const down = "\x1b[B"
@@ -470,12 +471,47 @@ test "on a small terminal, no key changes the game, whatever box was open" {
   }
 }
 
-test "the help gives each mark its own meaning" {
-  screen = screen_after("?")
-  expect words_from(screen, "✓ fits").starts_with("These counts explain the seedlings")
-  expect words_from(screen, "… open").starts_with("The blanks can still be filled in")
-  expect words_from(screen, "? unlikely").starts_with("It could have happened")
-  expect words_from(screen, "✗ impossible").starts_with("These counts couldn't give")
+// What a player may take from each mark, and where that stops. Only `impossible` is a certainty.
+table promise(verdict: Verdict) -> (Str, Str) {
+  :fits       => ("These counts explain the seedlings.", "Others may too.")
+  :open       => ("The blanks can still be filled in so that it fits.", "Each cross is judged alone")
+  :unlikely   => ("It could have happened, but only by rare luck.", "A right guess now and then")
+  :impossible => ("These counts couldn't give a seedling that you grew.", "")
+}
+
+// All that's in the help's box on 80 by 24, as one line.
+fn help_words() -> Text {
+  var state = App.new(1)
+  screen = screens.type_keys(edit state, "?")
+  List
+    .filled_by(22, row => screens.strip(screen, 1 + row, 3, 77).text)
+    .join(" ")
+    .words()
+    .list()
+    .join(" ")
+}
+
+test "the help gives each mark its own meaning, and then says where that stops" {
+  verdict = each(Verdict.all)
+  (meaning, limit) = promise(verdict)
+  expect help_words().contains("{screens.mark(verdict).0} {verdict.name} {meaning} {limit}")
+}
+
+test "the help explains the genes, each step, the notebook and ≠" {
+  expect help_words().contains(
+    each(
+      "You've inherited six unlabeled dahlias, A to F. Each has 0 to 4 copies of four genes.",
+      "A plant has four slots for a gene, and a seedling gets two of each parent's, at random.",
+      "So a parent with 1 copy passes on 0 or 1, one with 2 passes 0, 1 or 2,",
+      "and one with 3 passes 1 or 2.",
+      "1. Sow Press two letters, then s. There's room for 8 rows.",
+      "3. Compare Tab goes through your crosses. Look for a mirror image.",
+      "4. Choose Press r to stop sowing and see which flower is wanted, then pick its parents.",
+      "You're scored on their true odds.",
+      "Notebook Press w for a plant's chances. You may read 3 plants.",
+      "≠ The plant itself would bloom differently.",
+    )
+  )
 }
 
 test "where the help explains unlikely, it says that a right guess can be called that" {
