@@ -36,7 +36,8 @@
 - The six parents' own flowers are shown, as a first clue. A guess that contradicts one gets ≠, and
   that never makes it impossible. Verdicts and expected ranges don't use that flower to fill in blanks.
 - Blanks get the benefit of the doubt. A cross is judged by the best way to fill them in, and is
-  "open" if one would fit. Each cross is judged alone, so two may rely on different fillings.
+  "open" if one would fit. Each cross is judged alone, so two may rely on different fillings, and the
+  help says so.
 - Expected counts are a range while they depend on a blank, rounded outward to whole numbers, or to a
   tenth if it starts between 0 and 1. An expected count or a pair's odds is shown as 0 only if it
   can't happen, and otherwise as at least "<0.1". So a range starts at 0 only if some filling rules

@@ -66,12 +66,12 @@ fn help(edit state: App) {
   // The help is tall enough to cover the board's heading, so it repeats the puzzle's number.
   title = "What the Seedlings Reveal: puzzle {state.game.number}"
   ui.dialog("help", title, width: :fixed(76), gap: 1, () => {
-    ui.text(
-      "You've inherited six unlabeled dahlias, A to F. Each has 0 to 4 copies of four genes. "
-        + "A plant has four slots for a gene, and a seedling gets two of each parent's, at random. "
-        + "So a parent with 1 copy passes on 0 or 1, one with 2 passes 0, 1 or 2, and one with 3 passes 1 or 2."
-    )
     ui.column(() => {
+      ui.text(
+        "You've inherited six unlabeled dahlias, A to F. Each has 0 to 4 copies of four genes. "
+          + "A plant has four slots for a gene, and a seedling gets two of each parent's, at random. "
+          + "So a parent with 1 copy passes on 0 or 1, one with 2 passes 0, 1 or 2, and one with 3 passes 1 or 2."
+      )
       step("1. Sow", "Press two letters, then s. There's room for {games.garden_rows} rows.")
       step("2. Guess", "Move with the arrows. Type 0 to 4. Space clears, u undoes.")
       step("3. Compare", "Tab goes through your crosses. Look for a mirror image.")
@@ -84,6 +84,10 @@ fn help(edit state: App) {
       for verdict in Verdict.all {
         label = "{ink.verdict_symbol(verdict)} {verdict.name}".pad_end(help_indent)
         ink.line([ink.run(label, ink.verdict_style(verdict)), ink.run(meaning(verdict))])
+        if verdict is :open {
+          step("", "Each cross is judged alone: two may need different counts.")
+        }
+
         if verdict is :unlikely { step("", "A right guess now and then gets this label too.") }
       }
 
