@@ -389,6 +389,11 @@ test "n starts a new puzzle, but only at the end" {
   expect screen_after("s4{open_request}\ryn").contains("Garden: 8 rows left")
 }
 
+test "n doesn't deal the puzzle that I've just finished, even if its number keeps coming up" {
+  for _ in 0..each(1, 3) { Random.below.answer_next(1) }
+  expect words_from(screen_after("{open_request}\ryn").lines()[0], "puzzle") != "1"
+}
+
 test "quitting asks first if there are seedlings to lose" {
   (keys, quits) =
     each(("q", true), ("sq", false), ("sqn", false), ("sqy", true), ("s{open_request}\ryq", true))
