@@ -29,7 +29,13 @@ pub fn random_number() -> Size { Random.below(1_000_000) }
 pub fn App.new(number: Size) -> App { App { game: Game.new(number) } }
 
 // The next puzzle is a random one, so dealing it says nothing about this one.
-pub fn App.start_another(edit self) { self = App.new(random_number()) }
+pub fn App.start_another(edit self) {
+  // It's never the one whose answers I've just seen, and its number is just as it was drawn.
+  claim @game.number != old @game.number
+  claim last Random.below(n: 1_000_000) returned drawn and drawn == @game.number
+
+  self = App.new(random_number())
+}
 
 // The cursor wraps around at the table's edges.
 pub fn App.move_cursor(edit self, right: Int, down: Int) {

@@ -394,6 +394,23 @@ test "n doesn't deal the puzzle that I've just finished, even if its number keep
   expect words_from(screen_after("{open_request}\ryn").lines()[0], "puzzle") != "1"
 }
 
+test "n follows a puzzle with many different ones, each of which is the one that its heading names" {
+  var finished = App.new(1), numbers = Set<Size>()
+  _ = type_keys(edit finished, "{open_request}\ry")
+  for _ in 0..20 {
+    var state = copy finished
+    heading = type_keys(edit state, "n").lines()[0]
+    (number, puzzle) = (state.game.number, screens.answers(state.game).puzzle)
+    expect words_from(heading, "puzzle") == "{number}" and number != 1
+    expect puzzle == screens.answers(Game.new(number)).puzzle
+    expect puzzle != screens.answers(finished.game).puzzle
+    numbers.add(number)
+  }
+
+  // Among a million, 20 fair draws hardly ever have even one repeat.
+  expect numbers.size >= 18
+}
+
 test "quitting asks first if there are seedlings to lose" {
   (keys, quits) =
     each(("q", true), ("sq", false), ("sqn", false), ("sqy", true), ("s{open_request}\ryq", true))
