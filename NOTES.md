@@ -22,6 +22,7 @@
     left, newest first, and ends at the blank one.
 14. Once I've chosen, my table is final.
 15. On a terminal that shows color, no two flower colors are drawn alike.
+16. `n` never deals the puzzle that I've just finished.
 
 ## Other rules
 - A plant can't be crossed with itself, and A×B is the same cross as B×A. Rows of one cross are pooled.
@@ -88,5 +89,6 @@
 - Opening the request, the final choice, and quitting a game that has seedlings all ask first.
 - Alt and a letter are read as Esc and then that letter, so Alt-S sows.
 - Ctrl-C stops the program at once, without asking.
+- `n` draws a number below a million at random, and draws again if that's the finished puzzle's.
 - Nothing is saved. The same puzzle number and the same sowings, in order, give the same seedlings.
 - On a terminal that's smaller than 80 by 24, the game waits, and can only be quit.

@@ -116,6 +116,8 @@ Below, a *filling* is a way to fill in the blanks in your guesses.
 - **Dealing.** Every puzzle that's dealt keeps the rules for plants and requests in NOTES.md, including
   that only one table agrees with its flowers and true odds. The dealer checks those rules each time,
   and tries again until they hold. What's proved is that its check lets no bad puzzle through.
+- **The next puzzle's number** is drawn at random from a million, and is never that of the one you've
+  just finished. That it deals other plants, and the ones that go with that number, is only tested.
 
 The compiler also checks what can get at the answers:
 
@@ -124,8 +126,7 @@ The compiler also checks what can get at the answers:
 - Drawing the board can't sow, open the request, choose or show a page, even in a copy of the game.
   The keys and boxes have to do those things, so it's only tested that they don't use a copy to look
   ahead, or to read a fourth page.
-- The screen can only deal a puzzle by starting a new game, as `n` does. That it picks a random number,
-  and doesn't deal the same puzzle again, is neither proved nor tested.
+- The screen can only deal a puzzle by starting a new game, as `n` does.
 
 ## What's only tested
 

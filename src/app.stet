@@ -34,7 +34,9 @@ pub fn App.start_another(edit self) {
   claim @game.number != old @game.number
   claim last Random.below(n: 1_000_000) returned drawn and drawn == @game.number
 
-  self = App.new(random_number())
+  var number = random_number()
+  while number == @game.number { number = random_number() }
+  self = App.new(number)
 }
 
 // The cursor wraps around at the table's edges.
