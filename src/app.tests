@@ -1,23 +1,8 @@
 // Undo, as it's seen and used on the screen. Each game is of puzzle 1.
 import random
 import ./guesses { Guess }
-import ./screens { eight_rows, true_table }
-
-const down = "\x1b[B"
-const right = "\x1b[C"
-
-// These open the request, confirm that, and close its note.
-const open_request = "ry\r"
-
-fn state_after(keys: Str) -> App {
-  var state = App.new(1)
-  _ = screens.type_keys(edit state, keys)
-  state
-}
-
-fn screen_after(keys: Str) -> Text {
-  var state = App.new(1)
-  screens.type_keys(edit state, keys).text()
+import ./screens {
+  down, eight_rows, open_request, right, screen_after, state_after, status_after, true_table,
 }
 
 // Each plant's four cells, with the cursor's in brackets.
@@ -26,8 +11,6 @@ fn table_after(keys: Str) -> Text {
   screen = screens.type_keys(edit state, keys)
   Pot.all.map(pot => screens.strip(screen, 3 + Int(pot), 20, 42).text.replace(" ", "")).join(" ")
 }
-
-fn status_after(keys: Str) -> Text { screen_after(keys).lines()[22].trim() }
 
 test "with no change left, u only says so, until the next key" {
   start = each("", "4u", "abscdjl", "sc", open_request)

@@ -1,7 +1,7 @@
 import extra/tui { Frame }
 import ./crosses { Pot }
 import ./model
-import ./screens { legend, mark, strip, Strip }
+import ./screens { legend, mark, open_request, strip, Strip }
 
 // The list's entry for the pair at this place in `crosses.all`: its name and odds, and its mark.
 fn listed(screen: Frame, at: Int) -> (Strip, Strip) {
@@ -17,7 +17,7 @@ fn expect_request(screen: Frame, request: Flower) {
 
 test "while choosing, each pair shows the table's odds of the request, and its verdict if sown" {
   var state = screens.sample_game(each(0..24))
-  screen = screens.type_keys(edit state, "ry\r")
+  screen = screens.type_keys(edit state, open_request)
   game = state.game
   request = screens.answers(game).puzzle.request
   expect_request(screen, request)
@@ -47,7 +47,8 @@ fn as_percent(odds: Int) -> Text { "{ink.tenths(100 * odds, 1296 * 1296)}%" }
 test "the pair on show is the one chosen, and the end shows the model's odds and score for it" {
   var state = screens.sample_game(each(0..4))
   choice = each(crosses.all)
-  screen = screens.type_keys(edit state, "ry\r{choice.mother.letter}{choice.father.letter}\ry")
+  screen =
+    screens.type_keys(edit state, "{open_request}{choice.mother.letter}{choice.father.letter}\ry")
   outcome = state.game.outcome() else panic("the game is over")
   best = crosses.all.map(cross => model_odds(outcome, cross)).max() else panic("there are pairs")
 

@@ -1,7 +1,7 @@
 import ./app { App }
 import ./flowers { Dose }
 import ./model
-import ./screens
+import ./screens { open_request }
 
 const a_b = Cross { mother: :a, father: :b }
 const a_c = Cross { mother: :a, father: :c }
@@ -211,10 +211,10 @@ test "no one count, nor a sealed request, changes the screen before the final ch
     "scdsr",
     "scdsq",
     "scdsry",
-    "scdsry\r",
-    "scdsry\ref\r",
+    "scds{open_request}",
+    "scds{open_request}ef\r",
     "scdswy",
-    "scdsry\rjjwy",
+    "scds{open_request}jjwy",
   )
   screen = screens.type_keys(edit state, keys).runs()
 
@@ -239,7 +239,7 @@ test "a key does the same in a twin, unless it sows, opens the request or ends t
   seed = each(0..8)
   var state = App.new(seed), rng = random.new(seed), compared = 0
   if seed % 2 == 0 { fill_in_the_truth(edit state.game) }
-  _ = screens.type_keys(edit state, ["", "scdsefs", "sbcsry\r"][seed % 3])
+  _ = screens.type_keys(edit state, ["", "scdsefs", "sbcs{open_request}"][seed % 3])
   for _ in 0..100 {
     key = rng.choice(screens.active_keys(edit state)) else panic("there's always a key")
     var next = copy state, other = App { ..state, game: state.game.random_twin(edit rng) }

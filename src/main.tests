@@ -4,7 +4,7 @@ import system { FakeEnv, FakeLog, FakeStdin, FakeStdout }
 import unix { FakeTerminal }
 import extra/tui { Color, Frame }
 import ./flowers { Form, Trait }
-import ./screens { legend, strip }
+import ./screens { legend, open_request, strip }
 
 with Env = FakeEnv.new(),
   Log = FakeLog.new(),
@@ -125,8 +125,13 @@ test "with 16 colors, each flower color is its own, and the same wherever it's s
   set_time_limit(120s)
   (sixteen, colors) = ([("TERM", "xterm")], Trait.color.forms())
   wanted = each(colors)
-  (keys, has_picture) =
-    each(("", false), ("wy", false), ("ry", true), ("ry\r", false), ("ry\r\ry", true))
+  (keys, has_picture) = each(
+    ("", false),
+    ("wy", false),
+    ("ry", true),
+    (open_request, false),
+    ("{open_request}\ry", true),
+  )
   (puzzle, sowing) = (puzzle_wanting(wanted), "abscdsefs")
 
   guide = screen_on(sixteen, puzzle, "")
@@ -154,7 +159,7 @@ test "with 16 colors, each flower color is its own, and the same wherever it's s
 
 test "with 16 colors, a new puzzle has the same ones" {
   (first, next) =
-    (screen_on([("TERM", "xterm")], 1, ""), screen_on([("TERM", "xterm")], 1, "ry\r\ryn"))
+    (screen_on([("TERM", "xterm")], 1, ""), screen_on([("TERM", "xterm")], 1, "{open_request}\ryn"))
   expect next.text().contains("Garden: 8 rows left")
   for color in Trait.color.forms() { expect guide_color(next, color) == guide_color(first, color) }
 }

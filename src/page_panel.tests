@@ -1,12 +1,7 @@
 // The notebook, as it's seen and used on the screen. Each game is of puzzle 1.
 import random
 import ./app { App }
-import ./screens { eight_rows }
-
-fn screen_after(keys: Str) -> Text {
-  var state = App.new(1)
-  screens.type_keys(edit state, keys).text()
-}
+import ./screens { eight_rows, open_request, screen_after, state_after }
 
 // The rows inside the page's box, with single spaces, or none of them if no page is open.
 fn page_rows(screen: Str) -> List<Text> {
@@ -69,7 +64,7 @@ test "a count that's all but certain isn't 100%, and its rival isn't 0%" {
 
 test "a full garden's page is the same after any guess, and after the request is opened" {
   guess = each("", "4l0l1l2l", screens.true_table)
-  page = page_after("{eight_rows}jj{guess}{each("", "ry\r")}wy")
+  page = page_after("{eight_rows}jj{guess}{each("", open_request)}wy")
   expect page.map(row => row.replace("[", "").replace("]", "")) == [
     "Red 100% ≠ ≠ ≠ ≠",
     "Yellow ≠ ≠ 4% 96% ✗C×D",
@@ -91,7 +86,7 @@ test "my guess is marked, even if it's ruled out, and a blank marks nothing" {
 const three_pages = "wy\rjwy\rjwy\rj"
 
 test "after three pages, another plant's doesn't open, and I'm told which I've read" {
-  start = three_pages + each("", "ry\r")
+  start = three_pages + each("", open_request)
   expect screen_after(start + "w").contains("You've read your 3 pages: A, B and C.")
   expect heading_after(start + each("w", "wy")) is none
   expect heading_after(start + "wkkw") == "B ✶ orange spiky"
@@ -99,9 +94,7 @@ test "after three pages, another plant's doesn't open, and I'm told which I've r
 }
 
 test "a page closes as the help does, and no other key does anything on it" {
-  var page = App.new(1)
-  start = each("", "s")
-  _ = screens.type_keys(edit page, start + "wy")
+  var page = state_after(each("", "s") + "wy")
   help = App { ..page, dialog: :help }
   var listening = copy help
 
@@ -118,7 +111,7 @@ test "a page closes as the help does, and no other key does anything on it" {
 }
 
 test "reading a page leaves the table, the cursor and a held or half-named pair as they were" {
-  start = each("", "abs3jl", "abscd", "abscde", "absry\rdf", "absry\rd")
+  start = each("", "abs3jl", "abscd", "abscde", "abs{open_request}df", "abs{open_request}d")
   reading = each("wy\r", "wy\x1b", "wy ", "wn", "w\x1b", "wyj3fs\t\rw\r")
   expect screen_after(start + reading) == screen_after(start)
 
@@ -127,26 +120,24 @@ test "reading a page leaves the table, the cursor and a held or half-named pair 
 }
 
 test "reading a page doesn't change the seedlings still to come, or the score" {
-  var reader = App.new(1), plain = App.new(1)
-  _ = screens.type_keys(edit reader, "abscdwy\r4s")
-  _ = screens.type_keys(edit plain, "abscds")
+  (reader, plain) = (state_after("abscdwy\r4s"), state_after("abscds"))
   expect reader.game.guess(:a).cell(:red) == 4 and reader.game.garden == plain.game.garden
   expect reader.game.garden.map(row => row.cross.title()) == ["A×B", "C×D"]
-  expect screen_after("{three_pages}ry\rad\ry").contains("Score: 50 of 100")
+  expect screen_after("{three_pages}{open_request}ad\ry").contains("Score: 50 of 100")
 }
 
 test "the key line names w, with every other key, and so does the help" {
   (keys, listed) = each(
     ("", " ←↑↓→ move 0-4 guess a-f pair Tab next s sow r request w notebook ? help q quit"),
-    ("ry\r", " ←↑↓→ move 0-4 guess a-f pair Tab next Enter choose w notebook ? help q quit"),
-    ("ry\r\ry", " n new puzzle w notebook ? help q quit"),
+    (open_request, " ←↑↓→ move 0-4 guess a-f pair Tab next Enter choose w notebook ? help q quit"),
+    ("{open_request}\ry", " n new puzzle w notebook ? help q quit"),
   )
   expect screen_after(keys).lines()[23].trim_end() == listed
   expect screen_after("?").contains("Press w for a plant's chances. You may read 3 plants.")
 }
 
 // Three pages are read, the cursor is on D, and the final choice is made.
-const to_the_end = "{three_pages}ry\rdf\ry"
+const to_the_end = "{three_pages}{open_request}df\ry"
 
 test "after the final choice, w opens A's page without asking, with the true counts marked" {
   expect screen_after(to_the_end).contains("Score: 100 of 100")
@@ -157,14 +148,13 @@ test "after the final choice, w opens A's page without asking, with the true cou
     "Ball 33% 33% 33%✓ ≠ ≠",
     "Curl 50% 50%✓ ≠ ≠ ≠",
   ]
-  expect heading_after("jry\r\ryw") == "A ✿ crimson flat"
+  expect heading_after("j{open_request}\ryw") == "A ✿ crimson flat"
 }
 
 test "up and down then turn through all six pages, wrapping around" {
-  (up, down) = each(("\x1b[A", "\x1b[B"), ("k", "j"))
+  (up, down) = each((screens.up, screens.down), ("k", "j"))
   truth = ["4321", "2414", "0234", "0004", "2221", "3131"]
-  var forward = App.new(1)
-  _ = screens.type_keys(edit forward, "{eight_rows}{to_the_end}w")
+  var forward = state_after("{eight_rows}{to_the_end}w")
   var backward = copy forward
   for turn in 1..=6 {
     for (screen, at) in [

@@ -1,4 +1,4 @@
-// Runs the view with no terminal, for the tests.
+// What the screen's tests share: keys, ways to run the view with no terminal, and sample games.
 import random
 import extra/term_ui as ui
 import extra/tui { Color, Event, Frame, Style }
@@ -10,7 +10,25 @@ import ./guesses { Gene }
 import ./verdicts { Verdict }
 import ./view
 
-fn render(edit state: App, edit session: ui.Session) -> Frame {
+pub const up = "\x1b[A"
+pub const down = "\x1b[B"
+pub const right = "\x1b[C"
+pub const left = "\x1b[D"
+pub const shift_tab = "\x1b[Z"
+
+// These open the request, confirm that, and close its note.
+pub const open_request = "ry\r"
+
+// These fill the garden with eight different crosses, and leave D×F on show.
+pub const eight_rows = "abscdsefsbcsdesafsacsdfs"
+
+// These type the true table of puzzle 1, and leave the cursor back on A's Red.
+pub const true_table = "4l3l2l1lj2l4l1l4lj0l2l3l4lj0l0l0l4lj2l2l2l1lj3l1l3l1lj"
+
+// These sow A×B, and guess 3 2 1 1 for A and 2 2 2 3 for B.
+pub const sow_and_guess = "s3l2l1l1jl2l2l2l3"
+
+pub fn render(edit state: App, edit session: ui.Session) -> Frame {
   session.render((edit provider) => with ui.View = edit provider { view.show(edit state) })
 }
 
@@ -32,6 +50,32 @@ pub fn active_keys(edit state: App) -> List<Event> {
   var session = ui.Session.new((80, 24))
   _ = render(edit state, edit session)
   session.active_events()
+}
+
+// A new game, after the help is closed and these keys are typed.
+pub fn state_after(keys: Str, puzzle: Size = 1) -> App {
+  var state = App.new(puzzle)
+  _ = type_keys(edit state, keys)
+  state
+}
+
+// The text on that game's screen.
+pub fn screen_after(keys: Str, puzzle: Size = 1) -> Text {
+  var state = App.new(puzzle)
+  type_keys(edit state, keys).text()
+}
+
+pub fn status_after(keys: Str) -> Text { screen_after(keys).lines()[22].trim() }
+
+// The cross in each of the garden's rows.
+pub fn sown_after(keys: Str) -> List<Text> {
+  state_after(keys).game.garden.map(row => row.cross.title())
+}
+
+// The words of the first row that has `marker`, from there to the edge of its panel.
+pub fn words_from(screen: Str, marker: Str) -> Text {
+  (_, some(rest)) = screen.cut_text(marker) else panic("{marker} isn't in\n{screen}")
+  rest.cut_text("│").0.words().list().join(" ")
 }
 
 // The part of one row from column `from` up to `to`.
@@ -112,9 +156,3 @@ pub fn sample_game(seed: Size) -> App {
 
   state
 }
-
-// In puzzle 1, these keys sow the eight rows of the ticket on standings and the notebook.
-pub const eight_rows = "abscdsefsbcsdesafsacsdfs"
-
-// These type the true table of puzzle 1, and leave the cursor back on A's Red.
-pub const true_table = "4l3l2l1lj2l4l1l4lj0l2l3l4lj0l0l0l4lj2l2l2l1lj3l1l3l1lj"

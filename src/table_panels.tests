@@ -1,5 +1,5 @@
 import extra/tui { Frame }
-import ./screens { legend, strip, Strip }
+import ./screens { legend, open_request, screen_after, strip, Strip }
 
 fn cell(screen: Frame, pot: Pot, gene: Gene) -> Strip {
   edges = [20, 25, 32, 37, 42]
@@ -32,7 +32,7 @@ test "the table shows each plant's own flower, the guesses, and ≠ where the tw
 
 test "the answers show right guesses in green, and the others in red beside the truth" {
   var state = screens.sample_game(each(0..12))
-  screen = screens.type_keys(edit state, "ry\r\ry")
+  screen = screens.type_keys(edit state, "{open_request}\ry")
   outcome = screens.answers(state.game)
   for pot in Pot.all {
     for gene in Gene.all {
@@ -76,15 +76,15 @@ test "the standings follow each change to the table" {
 }
 
 test "a table can be far worse than the best, though every row fits" {
-  var state = App.new(1)
-  screen = screens.type_keys(edit state, screens.eight_rows + screens.true_table + "3").text()
+  screen = screen_after(screens.eight_rows + screens.true_table + "3")
   expect screen.count("✓ fits") == 8 and screen.contains("10^5× worse")
 }
 
 test "the standings follow the garden, and stay after the request and the final choice" {
   expect standings_after(screens.true_table) == "Colors best Shapes best"
-  expect standings_after(screens.true_table + screens.eight_rows + each("", "ry\r", "ry\r\ry"))
-    == "Colors 38× worse Shapes best"
+  expect standings_after(
+    screens.true_table + screens.eight_rows + each("", open_request, "{open_request}\ry")
+  ) == "Colors 38× worse Shapes best"
 }
 
 test "the longest standings fit between the table's corners" {

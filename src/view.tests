@@ -1,32 +1,12 @@
-// A Session runs the view with no terminal.
 import random
 import ./crosses { Cross }
 import ./flowers
 import ./guesses { Gene }
-import ./screens
+import ./screens {
+  down, left, open_request, right, screen_after, shift_tab, sow_and_guess, sown_after, state_after,
+  up, words_from,
+}
 import ./verdicts { Verdict }
-
-const up = "\x1b[A"
-const down = "\x1b[B"
-const right = "\x1b[C"
-const left = "\x1b[D"
-const shift_tab = "\x1b[Z"
-
-// Types these keys, and returns the text on the screen.
-fn type_keys(edit state: App, keys: Str, size: (Int, Int) = (80, 24)) -> Text {
-  screens.type_keys(edit state, keys, size).text()
-}
-
-fn screen_after(keys: Str) -> Text {
-  var state = App.new(1)
-  type_keys(edit state, keys)
-}
-
-// The words of the first row that has `marker`, from there to the edge of its panel.
-fn words_from(screen: Str, marker: Str) -> Text {
-  (_, some(rest)) = screen.cut_text(marker) else panic("{marker} isn't in\n{screen}")
-  rest.cut_text("│").0.words().list().join(" ")
-}
 
 test "the table starts blank, beside each plant's own flower" {
   screen = screen_after("")
@@ -53,8 +33,7 @@ test "each of the table's keys works, in each way that it can be typed or sent" 
     ("\x7f \x08 \x1b[3~", :a, :red, none),
   )
   for key in spellings.split(' ') {
-    var state = App.new(1)
-    _ = type_keys(edit state, "3{key}")
+    state = state_after("3{key}")
     expect (state.pot, state.gene) == (pot, gene) and state.game.guess(:a).cell(:red) == copies
   }
 }
@@ -69,29 +48,25 @@ test "a guess that contradicts the plant's own flower is marked" {
 
 test "a small terminal is asked to grow, and takes no guesses meanwhile" {
   var state = App.new(1)
-  expect type_keys(edit state, "3", each((79, 24), (80, 23))).contains("Please enlarge")
+  screen = screens.type_keys(edit state, "3", each((79, 24), (80, 23))).text()
+  expect screen.contains("Please enlarge")
   expect state.game.guess(:a).cell(:red) is none
 }
 
 test "a large terminal has the board in its middle" {
   var state = App.new(1)
-  expect type_keys(edit state, "", (120, 40)).lines()[8].starts_with(" ".repeat(21) + "What the")
-}
-
-fn sown(keys: Str) -> List<Text> {
-  var state = App.new(1)
-  _ = type_keys(edit state, keys)
-  state.game.garden.map(row => row.cross.title())
+  screen = screens.type_keys(edit state, "", (120, 40)).text()
+  expect screen.lines()[8].starts_with(" ".repeat(21) + "What the")
 }
 
 test "two letters in either order and either case name a pair, and s sows it" {
-  expect sown("sfcssDE\rs") == ["A×B", "C×F", "C×F", "D×E"]
+  expect sown_after("sfcssDE\rs") == ["A×B", "C×F", "C×F", "D×E"]
   expect screen_after("fcs").contains("Garden: 7 rows left")
 }
 
 test "a pair that's half named, or a plant with itself, isn't sown" {
-  expect sown("cs").is_empty() and sown("ccs").is_empty()
-  expect sown("ccds") == ["C×D"] and sown("c\x1bs") == ["A×B"]
+  expect sown_after("cs").is_empty() and sown_after("ccs").is_empty()
+  expect sown_after("ccds") == ["C×D"] and sown_after("c\x1bs") == ["A×B"]
 }
 
 test "the garden doesn't offer to sow the old pair while a new one is half named" {
@@ -103,9 +78,10 @@ test "the garden doesn't offer to sow the old pair while a new one is half named
 test "s sows just when the garden says that it will, and the pair that it names" {
   var state = App.new(1)
   start = each("", "scds", "ssssssss", "s{open_request}")
-  screen = type_keys(edit state, start + each("", "e", "ee", "ef", "ef3", "e\x1b", "e\t"))
+  screen =
+    screens.type_keys(edit state, start + each("", "e", "ee", "ef", "ef3", "e\x1b", "e\t")).text()
   rows = state.game.garden.size
-  _ = type_keys(edit state, "s")
+  _ = screens.type_keys(edit state, "s")
   expect state.game.garden[rows..].map(row => row.cross)
     == crosses.all.filter(cross => screen.contains("s sows 18 seeds of {cross.title()}."))
 }
@@ -116,14 +92,14 @@ test "a notice lasts until the next key" {
 }
 
 test "a full garden says so" {
-  expect sown("s".repeat(9)).size == 8
+  expect sown_after("s".repeat(9)).size == 8
     and screen_after("s".repeat(9)).contains("The garden is full")
 }
 
 test "Tab and Shift-Tab go around the sown crosses" {
-  expect sown("sscdsefs\t\ts").last() == "C×D"
-  expect sown("sscdsefs\t{shift_tab}s").last() == "E×F"
-  expect sown("\ts") == ["A×B"]
+  expect sown_after("sscdsefs\t\ts").last() == "C×D"
+  expect sown_after("sscdsefs\t{shift_tab}s").last() == "E×F"
+  expect sown_after("\ts") == ["A×B"]
 }
 
 test "a row shows the verdict on its parents' guesses" {
@@ -139,9 +115,6 @@ fn comparison(screen: Str, form: Str) -> Text {
     .filter(word => not word.char_list().any(char => char is '━' | '╺' | '╸' | '·'))
     .join(" ")
 }
-
-// In puzzle 1, these sow A×B and guess 3 2 1 1 for A and 2 2 2 3 for B.
-const sow_and_guess = "s3l2l1l1jl2l2l2l3"
 
 test "a guess shows the expected seedlings beside the observed ones" {
   expect comparison(screen_after("s"), "crimson") == "14 0-18"
@@ -188,9 +161,9 @@ test "typing a guess turns to a cross that it bears on" {
 }
 
 test "a guess doesn't change the pair that I named, so s sows that one" {
-  expect sown("abscd4s") == ["A×B", "C×D"]
+  expect sown_after("abscd4s") == ["A×B", "C×D"]
   expect words_from(screen_after("abscd4s"), "│A") == "✿ crimson flat [4] · · ·"
-  expect sown("abscdscd4s") == ["A×B", "C×D", "C×D"]
+  expect sown_after("abscdscd4s") == ["A×B", "C×D", "C×D"]
 }
 
 test "a letter that's taken back doesn't release a named pair" {
@@ -242,11 +215,10 @@ test "Tab holds nothing before the request is opened, and opening it neither hol
 // There's also a change to undo, which was made with A×B on show.
 test "a named pair stays until a key sows it, names another or leaves it by Tab, and no longer" {
   set_time_limit(120s)
-  var before = App.new(1)
   garden = "3abscdscesefs" + each("", "ssss", open_request)
   named = each(Cross { mother: :c, father: :e }, Cross { mother: :d, father: :f })
   waiting = each("", "c", "?", "q", "r", "\r", "w", "wy")
-  _ = type_keys(edit before, "{garden}{named.mother.letter}{named.father.letter}{waiting}")
+  var before = state_after("{garden}{named.mother.letter}{named.father.letter}{waiting}")
   for key in screens.active_keys(edit before) {
     var state = copy before, wanted = named
     _ = screens.press(edit state, key)
@@ -277,8 +249,8 @@ test "a named pair stays until a key sows it, names another or leaves it by Tab,
 // is tried for every plant, and so is u.
 test "however I picked a pair, typing and u leave it on show, and they turn from any other" {
   set_time_limit(120s)
-  var state = App.new(1), rng = random.new(each(0..2)), picked: Cross? = none
-  _ = type_keys(edit state, "abs3cdsefs" + each("", open_request))
+  var rng = random.new(each(0..2)), picked: Cross? = none
+  var state = state_after("abs3cdsefs" + each("", open_request))
   for _ in 0..100 {
     keys = screens.active_keys(edit state)
     key = keys[rng.below(keys.size)]
@@ -312,27 +284,21 @@ test "however I picked a pair, typing and u leave it on show, and they turn from
 }
 
 test "each way of typing or clearing a guess turns to a sown cross unless one is held" {
-  var before = App.new(1)
   is_named = each(false, true)
-  _ = type_keys(
-    edit before,
-    "abscdsefs" + each("", open_request) + if is_named { "ef" } else { "" },
-  )
+  before = state_after("abscdsefs" + each("", open_request) + if is_named { "ef" } else { "" })
   (pot, sown_cross) = each((Pot.a, "A×B"), (:d, "C×D"), (:f, "E×F"))
   for at, key in ["0", "1", "2", "3", "4", " ", "\x7f", "\x08", "\x1b[3~"] {
     var state = App { ..before, pot, gene: Gene.all[at % 4] }
-    expect type_keys(edit state, key).contains("╭ {if is_named { "E×F" } else { sown_cross }}: 18")
+    screen = screens.type_keys(edit state, key).text()
+    expect screen.contains("╭ {if is_named { "E×F" } else { sown_cross }}: 18")
   }
 }
-
-// These open the request, confirm that, and close its note.
-const open_request = "ry\r"
 
 test "the request is opened only after y, and then nothing more is sown" {
   expect not screen_after(each("", "r", "rn", "r\x1b")).contains("Wanted")
   expect screen_after(open_request).contains("Wanted: ❉ pink ruffled")
   expect screen_after("ry").contains("A note from next door")
-  expect sown("srns{open_request}s").size == 2
+  expect sown_after("srns{open_request}s").size == 2
 }
 
 test "each pair's odds of the request come from the table" {
@@ -371,8 +337,7 @@ test "a long shot scores at least 1, and a pair that can't give the flower score
 }
 
 test "a second-best pair gets no star, even if its odds round to the best's" {
-  var state = App.new(382241)
-  screen = type_keys(edit state, "{open_request}bf\ry")
+  screen = screen_after("{open_request}bf\ry", puzzle: 382241)
   expect screen.contains("Score: 99 of 100") and screen.count("★") == 2  // One is in the heading.
   expect words_from(screen, " B×D").starts_with("18.8% ★")
   expect words_from(screen, " B×F") == "18.8%"
@@ -385,7 +350,7 @@ test "nothing is chosen without a y, or while a pair is half named" {
 }
 
 test "n starts a new puzzle, but only at the end" {
-  expect sown("sn").size == 1 and sown("s{open_request}n").size == 1
+  expect sown_after("sn").size == 1 and sown_after("s{open_request}n").size == 1
   expect screen_after("s4{open_request}\ryn").contains("Garden: 8 rows left")
 }
 
@@ -395,11 +360,11 @@ test "n doesn't deal the puzzle that I've just finished, even if its number keep
 }
 
 test "n follows a puzzle with many different ones, each of which is the one that its heading names" {
-  var finished = App.new(1), numbers = Set<Size>()
-  _ = type_keys(edit finished, "{open_request}\ry")
+  finished = state_after("{open_request}\ry")
+  var numbers = Set<Size>()
   for _ in 0..20 {
     var state = copy finished
-    heading = type_keys(edit state, "n").lines()[0]
+    heading = screens.type_keys(edit state, "n").text().lines()[0]
     (number, puzzle) = (state.game.number, screens.answers(state.game).puzzle)
     expect words_from(heading, "puzzle") == "{number}" and number != 1
     expect puzzle == screens.answers(Game.new(number)).puzzle
@@ -416,7 +381,7 @@ test "quitting asks first if there are seedlings to lose" {
     each(("q", true), ("sq", false), ("sqn", false), ("sqy", true), ("s{open_request}\ryq", true))
   var state = App.new(1), session = ui.Session.new((80, 24))
   session.send_keys(keys)
-  _ = session.render((edit provider) => with ui.View = edit provider { show(edit state) })
+  _ = screens.render(edit state, edit session)
   expect session.has_quit() == quits
 }
 
@@ -425,12 +390,11 @@ test "whatever is pressed, the request and the answers wait for their stage" (
   choices: List<u8>,
 ) {
   var state = App.new(number), session = ui.Session.new((80, 24))
-  _ = session.render((edit provider) => with ui.View = edit provider { show(edit state) })
+  _ = screens.render(edit state, edit session)
   for choice in choices.first_items(40) {
     events = session.active_events()
     session.send_event(events[choice % events.size])
-    screen =
-      session.render((edit provider) => with ui.View = edit provider { show(edit state) }).text()
+    screen = screens.render(edit state, edit session).text()
     if session.has_quit() { return }
     if state.game.stage is :sowing { expect not screen.contains("Wanted") }
     if state.game.stage is not :finished(_) {
@@ -443,9 +407,8 @@ test "whatever is pressed, the request and the answers wait for their stage" (
 // question.
 test "no key loses what was grown, and each step that can't be undone is asked about first" {
   set_time_limit(120s)
-  var before = App.new(1)
   start = "3" + each("", "scds", "ssssssss", "s{open_request}")
-  _ = type_keys(edit before, start + each("", "e", "?", "q", "r", "ry", "\r", "w", "wy"))
+  var before = state_after(start + each("", "e", "?", "q", "r", "ry", "\r", "w", "wy"))
   puzzle = screens.answers(before.game).puzzle
   for key in screens.active_keys(edit before) {
     var state = copy before
@@ -475,18 +438,17 @@ test "no key loses what was grown, and each step that can't be undone is asked a
 }
 
 test "the same sowings give the same seedlings, whatever is typed between them" {
-  var plain = App.new(1), busy = App.new(1)
-  _ = type_keys(edit plain, "scdsabs")
-  _ = type_keys(edit busy, "3j2s?\r\tefcdrnsl0 qnbas")
+  plain = state_after("scdsabs")
+  busy = state_after("3j2s?\r\tefcdrnsl0 qnbas")
   expect plain.game.garden.size == 3 and plain.game.garden == busy.game.garden
 }
 
 test "on a small terminal, no key changes the game, whatever box was open" {
-  var state = App.new(1)
-  _ = type_keys(edit state, "4" + each("s", "sw", "sr", "sry\r", "sry\r\r", "sry\r\ry"))
+  var state =
+    state_after("4s" + each("", "w", "r", open_request, "{open_request}\r", "{open_request}\ry"))
   before = copy state.game
   for keys in ["3", "u", "cd", "s", "\t", "y", "w", "y", "r", "\r", "y", "n", " ", "?", "\x1b"] {
-    expect type_keys(edit state, keys, (79, 24)).contains("Please enlarge")
+    expect screens.type_keys(edit state, keys, (79, 24)).text().contains("Please enlarge")
     expect (state.game.number, state.game.stage) == (before.number, before.stage)
     expect state.game.garden == before.garden and state.game.guesses == before.guesses
     expect state.game.pages_read == before.pages_read
@@ -545,7 +507,7 @@ test "where the help explains unlikely, it says that a right guess can be called
 
 test "two crosses can be open though no filling suits both, so the help says each is judged alone" {
   var state = App.new(1)
-  screen = type_keys(edit state, "absacsjll1l3j1h3")
+  screen = screens.type_keys(edit state, "absacsjll1l3j1h3").text()
   expect words_from(screen, "│A×B").ends_with("… open")
   expect words_from(screen, "│A×C").ends_with("… open")
   for ball in 0..=4 {
@@ -558,7 +520,7 @@ test "two crosses can be open though no filling suits both, so the help says eac
   }
 
   (_, some(from_open)) =
-    type_keys(edit state, "?").cut_text("… open ") else panic("it has that mark")
+    screens.type_keys(edit state, "?").text().cut_text("… open ") else panic("it has that mark")
   expect from_open.cut_text("? unlikely").0.contains("Each cross is judged alone")
 }
 
@@ -582,15 +544,14 @@ test "all of the help fits on 80 by 24" {
 
 test "? opens the help, which takes the keys until it's closed" {
   expect screen_after("?").contains("✗ impossible") and screen_after("?").contains("go on")
-  expect sown("?s").is_empty() and sown("?\rs").size == 1
+  expect sown_after("?s").is_empty() and sown_after("?\rs").size == 1
 }
 
 test "q works on a small terminal, whatever box was open" {
-  var state = App.new(1)
-  _ = type_keys(edit state, "sr")
-  expect type_keys(edit state, "y", (60, 20)).contains("Please enlarge")
+  var state = state_after("sr")
+  expect screens.type_keys(edit state, "y", (60, 20)).text().contains("Please enlarge")
   expect state.game.stage == :sowing
-  expect type_keys(edit state, "q", (60, 20)).contains("Quit?")
+  expect screens.type_keys(edit state, "q", (60, 20)).text().contains("Quit?")
 }
 
 test "the field guide gives the rules that the seedlings follow" {
