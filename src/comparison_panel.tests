@@ -1,4 +1,57 @@
-import ./screens { legend, mark, strip }
+// The observed and expected seedlings, and the status line's explanation of their verdict.
+import ./screens { legend, mark, open_request, screen_after, sow_and_guess, strip, words_from }
+
+// A form's row of the comparison, without its bars.
+fn comparison(screen: Str, form: Str) -> Text {
+  below_guide = screen.lines()[10..].join("\n")
+  words_from(below_guide, " {form} ")
+    .words()
+    .filter(word => not word.char_list().any(char => char is '━' | '╺' | '╸' | '·'))
+    .join(" ")
+}
+
+test "a guess shows the expected seedlings beside the observed ones" {
+  expect comparison(screen_after("s"), "crimson") == "14 0-18"
+
+  // Of 18, a half are crimson, 3 in 8 orange and 1 in 8 pink. A twelfth are pompons.
+  screen = screen_after(sow_and_guess)
+  expect ["white", "pink", "orange", "crimson", "pompon"].map(form => comparison(screen, form))
+    == ["0 0", "0 2.3", "4 6.8", "14 9.0", "4 1.5"]
+}
+
+test "a pair that isn't sown shows what one row would give" {
+  expect comparison(screen_after("4j4"), "crimson") == "- 18.0"
+}
+
+test "sowing a cross again adds to both columns" {
+  expect comparison(screen_after(sow_and_guess + "s"), "pink").ends_with(" 4.5")
+}
+
+test "a range doesn't start at 0 if every filling can give the flower" {
+  // A is 2 2 2 1, and B has 2 Yellows and 1 Curl. However B is filled in, at least 1 seedling in 24
+  // is pink, and as many are ruffled.
+  keys = "s2l2l2l1j1hh2"
+  expect comparison(screen_after(keys), "pink") == "0 0.7-4"
+  expect words_from(screen_after(keys + open_request), "│ A×B").starts_with("0.1-6%")
+}
+
+test "an impossible guess and an unlikely one are told apart, with the reason" {
+  impossible = screen_after(sow_and_guess + "h0")
+  expect comparison(impossible, "pompon") == "4 0 ✗"
+  expect impossible.contains("Impossible: these counts give no pompon seedlings, and A×B has 4.")
+
+  // With one Red in B, only a quarter should be crimson.
+  unlikely = screen_after(sow_and_guess + "l1")
+  expect comparison(unlikely, "crimson") == "14 4.5 ?"
+  expect unlikely.contains("Unlikely, but possible: 4 orange in 18")
+  expect unlikely.contains("? unlikely") and not unlikely.lower_ascii().contains("impossible")
+}
+
+test "contradicting a parent's own flower doesn't make a guess impossible" {
+  screen = screen_after("s2")
+  expect screen.contains("A itself wouldn't bloom crimson flat")
+    and not screen.contains("impossible")
+}
 
 fn observed(game: Game, cross: Cross, form: Form) -> Int {
   game.seedlings(cross).count(flower => flower.color == form or flower.shape == form)

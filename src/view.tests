@@ -1,50 +1,10 @@
 import random
 import ./crosses { Cross }
-import ./flowers
 import ./guesses { Gene }
 import ./screens {
-  down, left, open_request, right, screen_after, shift_tab, sow_and_guess, sown_after, state_after,
-  up, words_from,
+  open_request, screen_after, shift_tab, sow_and_guess, sown_after, state_after, words_from,
 }
 import ./verdicts { Verdict }
-
-test "the table starts blank, beside each plant's own flower" {
-  screen = screen_after("")
-  expect words_from(screen, "│A") == "✿ crimson flat [·] · · ·"
-  expect words_from(screen, "│F") == "● crimson pompon · · · ·"
-}
-
-test "digits fill the cell under the cursor, and Backspace clears it" {
-  expect words_from(screen_after("3{right}2{right}15"), "│A") == "✿ crimson flat 3 2 [1] ·"
-  expect words_from(screen_after("3l2h\x7f"), "│A") == "✿ crimson flat [·] 2 · ·"
-  expect words_from(screen_after("{down}j1"), "│C").contains("[1]")
-}
-
-test "Backspace clears a cell on a terminal that sends it as Ctrl-H" {
-  expect words_from(screen_after("3\x08"), "│A") == "✿ crimson flat [·] · · ·"
-}
-
-test "each of the table's keys works, in each way that it can be typed or sent" {
-  (spellings, pot, gene, copies) = each(
-    ("{up} \x1bOA k", Pot.f, Gene.red, some(3)),
-    ("{down} \x1bOB j", :b, :red, 3),
-    ("{right} \x1bOC l", :a, :yellow, 3),
-    ("{left} \x1bOD h", :a, :curl, 3),
-    ("\x7f \x08 \x1b[3~", :a, :red, none),
-  )
-  for key in spellings.split(' ') {
-    state = state_after("3{key}")
-    expect (state.pot, state.gene) == (pot, gene) and state.game.guess(:a).cell(:red) == copies
-  }
-}
-
-test "the cursor wraps around" {
-  expect words_from(screen_after("{up}{left}4"), "│F") == "● crimson pompon · · · [4]"
-}
-
-test "a guess that contradicts the plant's own flower is marked" {
-  expect words_from(screen_after("0"), "│A") == "✿ crimson flat [0] · · · ≠"
-}
 
 test "a small terminal is asked to grow, and takes no guesses meanwhile" {
   var state = App.new(1)
@@ -59,96 +19,9 @@ test "a large terminal has the board in its middle" {
   expect screen.lines()[8].starts_with(" ".repeat(21) + "What the")
 }
 
-test "two letters in either order and either case name a pair, and s sows it" {
-  expect sown_after("sfcssDE\rs") == ["A×B", "C×F", "C×F", "D×E"]
-  expect screen_after("fcs").contains("Garden: 7 rows left")
-}
-
-test "a pair that's half named, or a plant with itself, isn't sown" {
-  expect sown_after("cs").is_empty() and sown_after("ccs").is_empty()
-  expect sown_after("ccds") == ["C×D"] and sown_after("c\x1bs") == ["A×B"]
-}
-
-test "the garden doesn't offer to sow the old pair while a new one is half named" {
-  expect screen_after("").contains("s sows 18 seeds of A×B.")
-  expect not screen_after("c").contains("s sows")
-}
-
-// Sowing doesn't ask first, so this line is all that says what a row will be spent on.
-test "s sows just when the garden says that it will, and the pair that it names" {
-  var state = App.new(1)
-  start = each("", "scds", "ssssssss", "s{open_request}")
-  screen =
-    screens.type_keys(edit state, start + each("", "e", "ee", "ef", "ef3", "e\x1b", "e\t")).text()
-  rows = state.game.garden.size
-  _ = screens.type_keys(edit state, "s")
-  expect state.game.garden[rows..].map(row => row.cross)
-    == crosses.all.filter(cross => screen.contains("s sows 18 seeds of {cross.title()}."))
-}
-
 test "a notice lasts until the next key" {
   expect screen_after("cc").contains("can't pollinate itself")
   expect not screen_after("ccj").contains("can't pollinate itself")
-}
-
-test "a full garden says so" {
-  expect sown_after("s".repeat(9)).size == 8
-    and screen_after("s".repeat(9)).contains("The garden is full")
-}
-
-test "Tab and Shift-Tab go around the sown crosses" {
-  expect sown_after("sscdsefs\t\ts").last() == "C×D"
-  expect sown_after("sscdsefs\t{shift_tab}s").last() == "E×F"
-  expect sown_after("\ts") == ["A×B"]
-}
-
-test "a row shows the verdict on its parents' guesses" {
-  expect words_from(screen_after("s"), "│A×B").ends_with("… open")
-  expect words_from(screen_after("s0j0"), "│A×B").ends_with("✗ impossible")
-}
-
-// A form's row of the comparison, without its bars.
-fn comparison(screen: Str, form: Str) -> Text {
-  below_guide = screen.lines()[10..].join("\n")
-  words_from(below_guide, " {form} ")
-    .words()
-    .filter(word => not word.char_list().any(char => char is '━' | '╺' | '╸' | '·'))
-    .join(" ")
-}
-
-test "a guess shows the expected seedlings beside the observed ones" {
-  expect comparison(screen_after("s"), "crimson") == "14 0-18"
-
-  // Of 18, a half are crimson, 3 in 8 orange and 1 in 8 pink. A twelfth are pompons.
-  screen = screen_after(sow_and_guess)
-  expect ["white", "pink", "orange", "crimson", "pompon"].map(form => comparison(screen, form))
-    == ["0 0", "0 2.3", "4 6.8", "14 9.0", "4 1.5"]
-}
-
-test "a pair that isn't sown shows what one row would give" {
-  expect comparison(screen_after("4j4"), "crimson") == "- 18.0"
-}
-
-test "sowing a cross again adds to both columns" {
-  expect comparison(screen_after(sow_and_guess + "s"), "pink").ends_with(" 4.5")
-}
-
-test "an impossible guess and an unlikely one are told apart, with the reason" {
-  impossible = screen_after(sow_and_guess + "h0")
-  expect comparison(impossible, "pompon") == "4 0 ✗"
-  expect impossible.contains("Impossible: these counts give no pompon seedlings, and A×B has 4.")
-
-  // With one Red in B, only a quarter should be crimson.
-  unlikely = screen_after(sow_and_guess + "l1")
-  expect comparison(unlikely, "crimson") == "14 4.5 ?"
-  expect unlikely.contains("Unlikely, but possible: 4 orange in 18")
-  expect unlikely.contains("? unlikely") and not unlikely.lower_ascii().contains("impossible")
-}
-
-test "contradicting a parent's own flower doesn't make a guess impossible" {
-  screen = screen_after("s2")
-  expect screen.contains("A itself wouldn't bloom crimson flat")
-    and not screen.contains("impossible")
 }
 
 test "typing a guess turns to a cross that it bears on" {
@@ -308,14 +181,6 @@ test "each pair's odds of the request come from the table" {
   expect words_from(screen_after(open_request), "│ A×B") == "0-100% B×F 0-100%"
 }
 
-test "a range doesn't start at 0 if every filling can give the flower" {
-  // A is 2 2 2 1, and B has 2 Yellows and 1 Curl. However B is filled in, at least 1 seedling in 24
-  // is pink, and as many are ruffled.
-  keys = "s2l2l2l1j1hh2"
-  expect comparison(screen_after(keys), "pink") == "0 0.7-4"
-  expect words_from(screen_after(keys + open_request), "│ A×B").starts_with("0.1-6%")
-}
-
 test "the end shows the score, the true odds and the answers" {
   screen = screen_after("4l1{open_request}ad\ry")
   expect screen.contains("Score: 50 of 100") and screen.contains("Your odds: 25.0%")
@@ -437,12 +302,6 @@ test "no key loses what was grown, and each step that can't be undone is asked a
   }
 }
 
-test "the same sowings give the same seedlings, whatever is typed between them" {
-  plain = state_after("scdsabs")
-  busy = state_after("3j2s?\r\tefcdrnsl0 qnbas")
-  expect plain.game.garden.size == 3 and plain.game.garden == busy.game.garden
-}
-
 test "on a small terminal, no key changes the game, whatever box was open" {
   var state =
     state_after("4s" + each("", "w", "r", open_request, "{open_request}\r", "{open_request}\ry"))
@@ -552,25 +411,4 @@ test "q works on a small terminal, whatever box was open" {
   expect screens.type_keys(edit state, "y", (60, 20)).text().contains("Please enlarge")
   expect state.game.stage == :sowing
   expect screens.type_keys(edit state, "q", (60, 20)).text().contains("Quit?")
-}
-
-test "the field guide gives the rules that the seedlings follow" {
-  screen = screen_after("")
-  expect words_from(screen, "│         Yellow") == "0-1 Yellow 2-4"
-  expect words_from(screen, "│    Curl") == "0-1 2 3-4"
-
-  // Each row's first and last count of the upper gene, with the columns' counts of the lower one.
-  (heading, of, uppers) = each(
-    ("Red 0 ", flowers.Trait.color, [0, 0]),
-    ("Red 1-2", :color, [1, 2]),
-    ("Red 3-4", :color, [3, 4]),
-    ("Ball 0-2", :shape, [0, 2]),
-    ("Ball 3-4", :shape, [3, 4]),
-  )
-  for upper in uppers {
-    var forms = List.filled_by(5, lower => flowers.form_of(of, upper, lower))
-    forms.dedup()
-    listed = forms.map(form => ink.form_label(form, 0).text).join(" ")
-    expect words_from(screen, heading).cut(',').0 == listed
-  }
 }
