@@ -1,5 +1,7 @@
-// Undo, as it's seen and used on the screen. Each game is of puzzle 1.
+// Undo, as it's seen and used on the screen. What it does to a held pair is in held_pairs.tests.
 import random
+import ./app { App }
+import ./crosses { Pot }
 import ./guesses { Guess }
 import ./screens {
   down, eight_rows, open_request, right, screen_after, state_after, status_after, true_table,
@@ -83,24 +85,10 @@ test "u does nothing after the final choice, and a new puzzle has nothing to und
   expect status_after(keys + "nu") == "Nothing to undo."
 }
 
-test "u doesn't change a pair that I've named, so that's the one that I sow or choose" {
-  expect screen_after("4cdu") == screen_after("cd")
-  expect state_after("abs43cduu4s").game.sown_crosses().map(cross => cross.title())
-    == ["A×B", "C×D"]
-  expect screen_after("{open_request}4dfu\r").contains("Choose D×F?")
-}
-
 test "with no pair held, u brings back the earlier pair though I've sown since, and the garden says so" {
   expect table_after("4cdsu") == "[·]··· ···· ···· ···· ···· ····"
   expect screen_after("4cdsu").contains("╭ A×B:")
   expect screen_after("4cdsu").contains("s sows 18 seeds of A×B.")
-}
-
-test "a named pair that I've since sown or left comes back on show, and isn't held again" {
-  keys = "abscd4" + each("s\t", "\t")
-  expect screen_after(keys).contains("╭ A×B:")
-  expect screen_after(keys + "u").contains("╭ C×D:")
-  expect screen_after(keys + "u4").contains("╭ A×B:")
 }
 
 test "u gives back no row or page, and doesn't seal the request again" {
