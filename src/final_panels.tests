@@ -1,7 +1,44 @@
+// Each pair's odds of the request, and then the score.
 import extra/tui { Frame }
 import ./crosses { Pot }
 import ./model
-import ./screens { legend, mark, open_request, strip, Strip }
+import ./screens {
+  legend, mark, open_request, screen_after, sow_and_guess, strip, Strip, words_from,
+}
+
+test "each pair's odds of the request come from the table" {
+  // Pink is 1 in 8 and ruffled 11 in 24. The true odds are 0.
+  screen = screen_after(sow_and_guess + open_request)
+  expect words_from(screen, "│ A×B") == "5.7% ✓ B×F 0-35%"
+  expect words_from(screen_after(open_request), "│ A×B") == "0-100% B×F 0-100%"
+}
+
+test "the end shows the score, the true odds and the answers" {
+  screen = screen_after("4l1{open_request}ad\ry")
+  expect screen.contains("Score: 50 of 100") and screen.contains("Your odds: 25.0%")
+  expect screen.contains("Best odds: 50.0%") and screen.contains("Table: 1 of 24")
+  expect words_from(screen, "│A") == "✿ crimson flat 4 1→3 ·→2 ·→1"
+  expect words_from(screen, "│ B×C") == "0% D×F 50.0% ★"
+  expect screen_after("{open_request}fd\ry").contains("Score: 100 of 100")
+}
+
+test "a long shot scores at least 1, and a pair that can't give the flower scores 0" {
+  (pair, score, praise, odds) = each(
+    ("ae", 1, "A long shot.", "0.3%"),
+    ("ab", 0, "Maybe next year.", "0%"),
+    ("ac", 4, "A long shot.", "2.1%"),
+  )
+  screen = screen_after("{open_request}{pair}\ry")
+  expect words_from(screen, "Score:") == "{score} of 100" and screen.contains(praise)
+  expect words_from(screen, "Your odds:") == odds
+}
+
+test "a second-best pair gets no star, even if its odds round to the best's" {
+  screen = screen_after("{open_request}bf\ry", puzzle: 382241)
+  expect screen.contains("Score: 99 of 100") and screen.count("★") == 2  // One is in the heading.
+  expect words_from(screen, " B×D").starts_with("18.8% ★")
+  expect words_from(screen, " B×F") == "18.8%"
+}
 
 // The list's entry for the pair at this place in `crosses.all`: its name and odds, and its mark.
 fn listed(screen: Frame, at: Int) -> (Strip, Strip) {
@@ -73,4 +110,22 @@ test "the pair on show is the one chosen, and the end shows the model's odds and
   })
 
   expect screen.text().contains("Table: {right} of 24")
+}
+
+test "whatever is pressed, the request and the answers wait for their stage" (
+  number: u8,
+  choices: List<u8>,
+) {
+  var state = App.new(number), session = ui.Session.new((80, 24))
+  _ = screens.render(edit state, edit session)
+  for choice in choices.first_items(40) {
+    events = session.active_events()
+    session.send_event(events[choice % events.size])
+    screen = screens.render(edit state, edit session).text()
+    if session.has_quit() { return }
+    if state.game.stage is :sowing { expect not screen.contains("Wanted") }
+    if state.game.stage is not :finished(_) {
+      expect not screen.contains("★") and not screen.contains("truth")
+    }
+  }
 }

@@ -1,4 +1,4 @@
-// The notebook, as it's seen and used on the screen. Each game is of puzzle 1.
+// The notebook, as it's seen and used on the screen. Its question is in questions.tests.
 import random
 import ./app { App }
 import ./screens { eight_rows, open_request, screen_after, state_after }
@@ -23,16 +23,6 @@ fn heading_after(keys: Str) -> Text? { page_rows(screen_after(keys)).first() }
 
 // The four genes' lines.
 fn page_after(keys: Str) -> List<Text> { copy page_rows(screen_after(keys))[3..7] }
-
-test "a new page asks first, and saying no costs nothing" {
-  expect screen_after("w").contains("Read A's page?") and heading_after("w") is none
-  refused = each("wn", "w\x1b")
-  expect screen_after(refused) == screen_after("")
-  expect screen_after(refused + "w").contains("You have 3 pages left")
-  expect screen_after("wy\rjw").contains("Read B's page?")
-  expect screen_after("wy\rjw").contains("You have 2 pages left")
-  expect screen_after("wy\rjwy\rjw").contains("You have 1 page left")
-}
 
 test "before anything is sown, a page goes by the plant's own flower" {
   expect page_rows(screen_after("wnwy"))[..7] == [
@@ -124,16 +114,6 @@ test "reading a page doesn't change the seedlings still to come, or the score" {
   expect reader.game.guess(:a).cell(:red) == 4 and reader.game.garden == plain.game.garden
   expect reader.game.garden.map(row => row.cross.title()) == ["A×B", "C×D"]
   expect screen_after("{three_pages}{open_request}ad\ry").contains("Score: 50 of 100")
-}
-
-test "the key line names w, with every other key, and so does the help" {
-  (keys, listed) = each(
-    ("", " ←↑↓→ move 0-4 guess a-f pair Tab next s sow r request w notebook ? help q quit"),
-    (open_request, " ←↑↓→ move 0-4 guess a-f pair Tab next Enter choose w notebook ? help q quit"),
-    ("{open_request}\ry", " n new puzzle w notebook ? help q quit"),
-  )
-  expect screen_after(keys).lines()[23].trim_end() == listed
-  expect screen_after("?").contains("Press w for a plant's chances. You may read 3 plants.")
 }
 
 // Three pages are read, the cursor is on D, and the final choice is made.

@@ -1,5 +1,4 @@
-import ./crosses { Cross }
-import ./screens { open_request, screen_after, sow_and_guess, sown_after, state_after, words_from }
+import ./screens { open_request, screen_after, sown_after, state_after, words_from }
 import ./verdicts { Verdict }
 
 test "a small terminal is asked to grow, and takes no guesses meanwhile" {
@@ -15,144 +14,18 @@ test "a large terminal has the board in its middle" {
   expect screen.lines()[8].starts_with(" ".repeat(21) + "What the")
 }
 
+test "the key line lists each stage's keys" {
+  (keys, listed) = each(
+    ("", " ←↑↓→ move 0-4 guess a-f pair Tab next s sow r request w notebook ? help q quit"),
+    (open_request, " ←↑↓→ move 0-4 guess a-f pair Tab next Enter choose w notebook ? help q quit"),
+    ("{open_request}\ry", " n new puzzle w notebook ? help q quit"),
+  )
+  expect screen_after(keys).lines()[23].trim_end() == listed
+}
+
 test "a notice lasts until the next key" {
   expect screen_after("cc").contains("can't pollinate itself")
   expect not screen_after("ccj").contains("can't pollinate itself")
-}
-
-test "the request is opened only after y, and then nothing more is sown" {
-  expect not screen_after(each("", "r", "rn", "r\x1b")).contains("Wanted")
-  expect screen_after(open_request).contains("Wanted: ❉ pink ruffled")
-  expect screen_after("ry").contains("A note from next door")
-  expect sown_after("srns{open_request}s").size == 2
-}
-
-test "each pair's odds of the request come from the table" {
-  // Pink is 1 in 8 and ruffled 11 in 24. The true odds are 0.
-  screen = screen_after(sow_and_guess + open_request)
-  expect words_from(screen, "│ A×B") == "5.7% ✓ B×F 0-35%"
-  expect words_from(screen_after(open_request), "│ A×B") == "0-100% B×F 0-100%"
-}
-
-test "the end shows the score, the true odds and the answers" {
-  screen = screen_after("4l1{open_request}ad\ry")
-  expect screen.contains("Score: 50 of 100") and screen.contains("Your odds: 25.0%")
-  expect screen.contains("Best odds: 50.0%") and screen.contains("Table: 1 of 24")
-  expect words_from(screen, "│A") == "✿ crimson flat 4 1→3 ·→2 ·→1"
-  expect words_from(screen, "│ B×C") == "0% D×F 50.0% ★"
-  expect screen_after("{open_request}fd\ry").contains("Score: 100 of 100")
-}
-
-test "a long shot scores at least 1, and a pair that can't give the flower scores 0" {
-  (pair, score, praise, odds) = each(
-    ("ae", 1, "A long shot.", "0.3%"),
-    ("ab", 0, "Maybe next year.", "0%"),
-    ("ac", 4, "A long shot.", "2.1%"),
-  )
-  screen = screen_after("{open_request}{pair}\ry")
-  expect words_from(screen, "Score:") == "{score} of 100" and screen.contains(praise)
-  expect words_from(screen, "Your odds:") == odds
-}
-
-test "a second-best pair gets no star, even if its odds round to the best's" {
-  screen = screen_after("{open_request}bf\ry", puzzle: 382241)
-  expect screen.contains("Score: 99 of 100") and screen.count("★") == 2  // One is in the heading.
-  expect words_from(screen, " B×D").starts_with("18.8% ★")
-  expect words_from(screen, " B×F") == "18.8%"
-}
-
-test "nothing is chosen without a y, or while a pair is half named" {
-  expect not screen_after(
-    each("\ry", "{open_request}\r", "{open_request}\rn", "{open_request}d\ry")
-  ).contains("Score")
-}
-
-test "n starts a new puzzle, but only at the end" {
-  expect sown_after("sn").size == 1 and sown_after("s{open_request}n").size == 1
-  expect screen_after("s4{open_request}\ryn").contains("Garden: 8 rows left")
-}
-
-test "n doesn't deal the puzzle that I've just finished, even if its number keeps coming up" {
-  for _ in 0..each(1, 3) { Random.below.answer_next(1) }
-  expect words_from(screen_after("{open_request}\ryn").lines()[0], "puzzle") != "1"
-}
-
-test "n follows a puzzle with many different ones, each of which is the one that its heading names" {
-  finished = state_after("{open_request}\ry")
-  var numbers = Set<Size>()
-  for _ in 0..20 {
-    var state = copy finished
-    heading = screens.type_keys(edit state, "n").text().lines()[0]
-    (number, puzzle) = (state.game.number, screens.answers(state.game).puzzle)
-    expect words_from(heading, "puzzle") == "{number}" and number != 1
-    expect puzzle == screens.answers(Game.new(number)).puzzle
-    expect puzzle != screens.answers(finished.game).puzzle
-    numbers.add(number)
-  }
-
-  // Among a million, 20 fair draws hardly ever have even one repeat.
-  expect numbers.size >= 18
-}
-
-test "quitting asks first if there are seedlings to lose" {
-  (keys, quits) =
-    each(("q", true), ("sq", false), ("sqn", false), ("sqy", true), ("s{open_request}\ryq", true))
-  var state = App.new(1), session = ui.Session.new((80, 24))
-  session.send_keys(keys)
-  _ = screens.render(edit state, edit session)
-  expect session.has_quit() == quits
-}
-
-test "whatever is pressed, the request and the answers wait for their stage" (
-  number: u8,
-  choices: List<u8>,
-) {
-  var state = App.new(number), session = ui.Session.new((80, 24))
-  _ = screens.render(edit state, edit session)
-  for choice in choices.first_items(40) {
-    events = session.active_events()
-    session.send_event(events[choice % events.size])
-    screen = screens.render(edit state, edit session).text()
-    if session.has_quit() { return }
-    if state.game.stage is :sowing { expect not screen.contains("Wanted") }
-    if state.game.stage is not :finished(_) {
-      expect not screen.contains("★") and not screen.contains("truth")
-    }
-  }
-}
-
-// `Game`'s claims can't stop the interface from replacing the whole game, or from skipping a
-// question.
-test "no key loses what was grown, and each step that can't be undone is asked about first" {
-  set_time_limit(120s)
-  start = "3" + each("", "scds", "ssssssss", "s{open_request}")
-  var before = state_after(start + each("", "e", "?", "q", "r", "ry", "\r", "w", "wy"))
-  puzzle = screens.answers(before.game).puzzle
-  for key in screens.active_keys(edit before) {
-    var state = copy before
-    _ = screens.press(edit state, key)
-    expect screens.answers(state.game).puzzle == puzzle
-
-    garden = state.game.garden
-    if garden != before.game.garden {
-      expect key is :key(:char('s'), _) and before.dialog is none
-      expect garden[..garden.size - 1] == before.game.garden
-      expect garden.last()?.cross == before.cross
-    }
-
-    expect state.game.stage == match (before.dialog, key) {
-      (some(:open_request), :key(:char('y'), _)) => Stage.choosing
-      (some(:choose), :key(:char('y'), _)) => :finished(before.cross)
-      else => before.game.stage
-    }
-
-    spent: List<Pot> = match (before.dialog, key) {
-      (some(:open_page(pot)), :key(:char('y'), _)) => [pot]
-      else => []
-    }
-
-    expect state.game.pages_read == before.game.pages_read + spent
-  }
 }
 
 test "on a small terminal, no key changes the game, whatever box was open" {
@@ -243,9 +116,10 @@ test "the help explains the standing, and says that the truth needn't be best" {
   expect screen.contains("The true counts aren't always the best ones.")
 }
 
-test "the help names u, with the table's other keys" {
+test "the help names u, with the table's other keys, and w" {
   expect words_from(screen_after("?"), "2. Guess")
     == "Move with the arrows. Type 0 to 4. Space clears, u undoes."
+  expect screen_after("?").contains("Press w for a plant's chances. You may read 3 plants.")
 }
 
 // A box that's too tall scrolls, so its first row and its last wouldn't both be seen.
