@@ -55,6 +55,21 @@ test "a row shows the verdict on its parents' guesses" {
   expect words_from(screen_after("s0j0"), "│A×B").ends_with("✗ impossible")
 }
 
+test "two crosses can be open though no filling suits both, since each is judged alone" {
+  var state = App.new(1)
+  screen = screens.type_keys(edit state, "absacsjll1l3j1h3").text()
+  expect words_from(screen, "│A×B").ends_with("… open")
+  expect words_from(screen, "│A×C").ends_with("… open")
+  for ball in 0..=4 {
+    for curl in 0..=4 {
+      var game = copy state.game
+      game.set_guess(:a, :ball, ball, state.cross)
+      game.set_guess(:a, :curl, curl, state.cross)
+      expect game.garden.any(row => game.verdict(row.cross) is :unlikely | :impossible)
+    }
+  }
+}
+
 test "each row shows its seedlings in their own shapes and colors, and its cross's verdict" {
   var verdicts_seen = Set<Verdict>(), forms_seen = Set<flowers.Form>()
   for seed in 0..24 {
