@@ -33,6 +33,17 @@ test "a long shot scores at least 1, and a pair that can't give the flower score
   expect words_from(screen, "Your odds:") == odds
 }
 
+test "the praise changes at 75 and at 40" {
+  (puzzle, pair, score, words) = each(
+    (9, "ef", 75, "A blue ribbon."),
+    (107, "bc", 74, "A fair try."),
+    (3, "bd", 40, "A fair try."),
+    (97, "ae", 39, "A long shot."),
+  )
+  screen = screen_after("{open_request}{pair}\ry", puzzle)
+  expect words_from(screen, "Score:") == "{score} of 100" and screen.contains(words)
+}
+
 test "a second-best pair gets no star, even if its odds round to the best's" {
   screen = screen_after("{open_request}bf\ry", puzzle: 382241)
   expect screen.contains("Score: 99 of 100") and screen.count("★") == 2  // One is in the heading.

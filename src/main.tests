@@ -22,6 +22,15 @@ test "q quits, and the terminal is put back" {
   expect Stdout.out.contains("You've inherited") and Stdout.out.contains("[2]")
 }
 
+test "q doesn't ask after a guess and a page, if nothing is sown" {
+  run_as_written()
+  Env.arguments = ["--puzzle", "1"]
+  Stdin.after(1s, "\r4wy")
+  Stdin.after(2s, "\rq")
+  expect main() == 0
+  expect Stdout.out.contains("Your guess.") and not Stdout.out.contains("Quit?")
+}
+
 test "Ctrl-C isn't a success" {
   run_as_written()
   Stdin.after(1s, "\x03")

@@ -3,21 +3,7 @@ import random
 import ./app { App }
 import ./screens { eight_rows, open_request, screen_after, state_after }
 
-// The rows inside the page's box, with single spaces, or none of them if no page is open.
-fn page_rows(screen: Str) -> List<Text> {
-  rows = screen.lines()
-  top = rows.find_where(row => row.contains("╭ Notebook")) else return []
-  left = rows[top].cut_text("╭ Notebook").0.char_count()
-  var found = List<Text>()
-  for row in rows[top + 1..] {
-    chars = row.char_list()
-    if chars[left] == '╰' { break }
-    inside = chars[left + 1..].map(char => "{char}").join("")
-    found.push(inside.cut_text("│").0.words().list().join(" "))
-  }
-
-  found
-}
+fn page_rows(screen: Str) -> List<Text> { screens.box_rows(screen, "Notebook") }
 
 fn heading_after(keys: Str) -> Text? { page_rows(screen_after(keys)).first() }
 
@@ -81,6 +67,16 @@ test "after three pages, another plant's doesn't open, and I'm told which I've r
   expect heading_after(start + each("w", "wy")) is none
   expect heading_after(start + "wkkw") == "B ✶ orange spiky"
   expect screen_after("kwy\rkkwy\rkkwy\rkw").contains("You've read your 3 pages: B, D and F.")
+}
+
+test "the legend explains each mark, and has no true count before the final choice" {
+  screen = screen_after("4wy")
+  expect page_rows(screen)[8..11] == [
+    "[ ] Your guess.",
+    "≠ Ruled out by the plant's own flower.",
+    "✗ Ruled out by that cross's seedlings.",
+  ]
+  expect not screen.contains("The true count.")
 }
 
 test "a page closes as the help does, and no other key does anything on it" {

@@ -12,6 +12,14 @@ test "the request is opened only after y, and then nothing more is sown" {
   expect sown_after("srns{open_request}s").size == 2
 }
 
+test "the question before the request says how many rows are left, if any are" {
+  (sowings, unused) =
+    each((0, " You still have 8 rows of garden."), (7, " You still have 1 row of garden."), (8, ""))
+  rows = screens.box_rows(screen_after("s".repeat(sowings) + "r"), "Open the request?")
+  expect rows.split_where(row => row.is_empty())[0].join(" ")
+    == "You won't be able to sow any more.{unused} You can still change your table."
+}
+
 test "nothing is chosen without a y, or while a pair is half named" {
   expect not screen_after(
     each("\ry", "{open_request}\r", "{open_request}\rn", "{open_request}d\ry")
@@ -30,8 +38,14 @@ test "a new page asks first, and saying no costs nothing" {
 }
 
 test "quitting asks first if there are seedlings to lose" {
-  (keys, quits) =
-    each(("q", true), ("sq", false), ("sqn", false), ("sqy", true), ("s{open_request}\ryq", true))
+  (keys, quits) = each(
+    ("q", true),
+    ("4wy\rq", true),
+    ("sq", false),
+    ("sqn", false),
+    ("sqy", true),
+    ("s{open_request}\ryq", true),
+  )
   var state = App.new(1), session = ui.Session.new((80, 24))
   session.send_keys(keys)
   _ = screens.render(edit state, edit session)

@@ -78,6 +78,22 @@ pub fn words_from(screen: Str, marker: Str) -> Text {
   rest.cut_text("│").0.words().list().join(" ")
 }
 
+// The rows inside the box whose title starts so, with single spaces, or none if it isn't open.
+pub fn box_rows(screen: Str, title: Str) -> List<Text> {
+  rows = screen.lines()
+  top = rows.find_where(row => row.contains("╭ {title}")) else return []
+  edge = rows[top].cut_text("╭ {title}").0.char_count()
+  var found = List<Text>()
+  for row in rows[top + 1..] {
+    chars = row.char_list()
+    if chars[edge] == '╰' { break }
+    inside = chars[edge + 1..].map(char => "{char}").join("")
+    found.push(inside.cut_text("│").0.words().list().join(" "))
+  }
+
+  found
+}
+
 // The part of one row from column `from` up to `to`.
 pub data Strip { text: Text, styles: List<Style> }
 

@@ -1,5 +1,5 @@
 // The layout on each size of terminal, the status line and the key line.
-import ./screens { open_request, screen_after, state_after }
+import ./screens { open_request, screen_after, state_after, status_after, words_from }
 
 test "a small terminal is asked to grow, and takes no guesses meanwhile" {
   var state = App.new(1)
@@ -40,6 +40,32 @@ test "the key line lists each stage's keys" {
     ("{open_request}\ry", " n new puzzle w notebook ? help q quit"),
   )
   expect screen_after(keys).lines()[23].trim_end() == listed
+}
+
+test "the status line and the garden ask for the second parent" {
+  expect status_after("c") == "Cross C with which plant? Press its letter, or Esc."
+  expect screen_after("c").contains("Name the second parent.")
+}
+
+test "while a pair is half named, s and Enter only say what's missing" {
+  (sowing, choosing) = ("cs", "{open_request}c\r")
+  expect status_after(each(sowing, choosing)) == "Press the second parent's letter first, or Esc."
+  expect screen_after(sowing).contains("Garden: 8 rows left")
+  expect state_after(choosing).dialog is none
+}
+
+test "for a pair that isn't sown, the status line says how to sow it, until the garden is full" {
+  expect status_after("") == "Press two plants' letters to pair them, and s to sow their seeds."
+  keys = "s".repeat(8) + "cd"
+  expect status_after(keys) == "C×D wasn't sown, so these numbers rest on your table alone."
+  expect screen_after(keys).contains("r opens the request.")
+}
+
+test "a warning about the cursor's own plant comes before the explanation of a verdict" {
+  expect words_from(screen_after("abs0"), "│A×B").ends_with("✗ impossible")
+  expect status_after("abs0") == "≠ With these counts, A itself wouldn't bloom crimson flat."
+  expect status_after("abs0j")
+    == "Impossible: these counts give no crimson seedlings, and A×B has 14."
 }
 
 test "a notice lasts until the next key" {
