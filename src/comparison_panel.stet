@@ -6,6 +6,7 @@ import ./flowers { Flower, Form }
 import ./games { Game }
 import ./guesses { Forecast }
 import ./ink { line, muted, run }
+import ./rounding
 import ./verdicts { Verdict }
 
 // A bar this long stands for all of the cross's seedlings.
@@ -36,7 +37,7 @@ fn form_row(game: Game, cross: Cross, form: Form, seen: [Flower]) -> List<Run> {
     run(observed_bar(count, total).pad_start(bar_width), bar_style),
     run(observed.pad_start(4) + "  ", number_style),
     run(
-      ink.share_of(total, forecast).pad_end(8),
+      rounding.share_of(total, forecast).pad_end(8),
       if forecast.is_exact() { number_style } else { muted },
     ),
     run(expected_bar(forecast).pad_end(bar_width), bar_style),

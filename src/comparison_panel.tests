@@ -88,7 +88,7 @@ test "each form shows its observed count, its expected count and its own mark" {
       expect has_length(strip(screen, 12 + at, 47, 55).text, F64(count) / F64(total))
 
       forecast = guesses.forecast_form(game.guess(cross.mother), game.guess(cross.father), form)
-      expect strip(screen, 12 + at, 61, 69).words() == ink.share_of(total, forecast)
+      expect strip(screen, 12 + at, 61, 69).words() == rounding.share_of(total, forecast)
       bar = strip(screen, 12 + at, 69, 77)
       expect has_length(bar.text, F64(forecast.low) / 1296.0)
       expect bar.words().char_count() == (8 * forecast.high).ceil_div(1296)

@@ -9,6 +9,7 @@ import ./garden_panel
 import ./guesses { Forecast }
 import ./ink { line, muted, run, strong }
 import ./portraits
+import ./rounding
 
 // The 15 pairs are listed in two columns of this height.
 const list_rows = 8
@@ -59,9 +60,9 @@ fn verdict_mark(game: Game, cross: Cross) -> Run {
   run(ink.verdict_symbol(verdict), ink.verdict_style(verdict))
 }
 
-fn percent(odds: Int) -> Text { "{ink.tenths(100 * odds, flowers.flower_outcomes)}%" }
+fn percent(odds: Int) -> Text { "{rounding.tenths(100 * odds, flowers.flower_outcomes)}%" }
 
-fn forecast_percent(forecast: Forecast) -> Text { "{ink.share_of(100, forecast)}%" }
+fn forecast_percent(forecast: Forecast) -> Text { "{rounding.share_of(100, forecast)}%" }
 
 table praise(score: Int) -> Str {
   100     => "Best in show!"

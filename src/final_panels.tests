@@ -72,7 +72,7 @@ test "while choosing, each pair shows the table's odds of the request, and its v
   for at, cross in crosses.all {
     (odds, flag) = listed(screen, at)
     forecast = guesses.forecast_flower(game.guess(cross.mother), game.guess(cross.father), request)
-    expect odds.words() == "{cross.title()} {ink.share_of(100, forecast)}%"
+    expect odds.words() == "{cross.title()} {rounding.share_of(100, forecast)}%"
     expect odds.style() == Style { reverse: cross == state.cross }
     if game.garden.any(row => row.cross == cross) {
       (symbol, style) = mark(game.verdict(cross))
@@ -90,7 +90,7 @@ fn model_odds(outcome: Outcome, cross: Cross) -> Int {
     * model.seedlings_with(mother.shape, father.shape, puzzle.request.shape)
 }
 
-fn as_percent(odds: Int) -> Text { "{ink.tenths(100 * odds, 1296 * 1296)}%" }
+fn as_percent(odds: Int) -> Text { "{rounding.tenths(100 * odds, 1296 * 1296)}%" }
 
 test "the pair on show is the one chosen, and the end shows the model's odds and score for it" {
   var state = screens.sample_game(each(0..4))
