@@ -6,6 +6,7 @@ import ./flowers { Flower, Form }
 import ./games { Game }
 import ./guesses { Forecast }
 import ./ink { line, muted, run }
+import ./palette
 import ./rounding
 import ./verdicts { Verdict }
 
@@ -29,7 +30,7 @@ fn form_row(game: Game, cross: Cross, form: Form, seen: [Flower]) -> List<Run> {
   verdict = form_verdict(game, cross, form, seen)
   is_flagged = verdict is :unlikely | :impossible
 
-  bar_style = Style { color: ink.tint(form) }
+  bar_style = Style { color: palette.tint(form) }
   number_style = if is_flagged { ink.verdict_style(verdict) } else { Style {} }
   observed = if seen.is_empty() { "-" } else { "{count}" }
   [

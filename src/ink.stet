@@ -1,9 +1,9 @@
 // The styles and small pieces of text that the panels share. Whatever color says is also said by a
 // word or a symbol, except in the garden, whose colors are counted in the panel beside it.
-import colors { ColorSupport }
 import extra/term_ui as ui
-import extra/tui { Color, Run, Style }
+import extra/tui { Run, Style }
 import ./flowers { Flower, Form }
+import ./palette { tint }
 import ./verdicts { Verdict }
 
 pub const muted = Style { dim: true }
@@ -17,37 +17,6 @@ pub fn line(take runs: List<Run>) { ui.styled_text(runs, wraps: false) }
 
 pub fn centered(text: Str, width: Size) -> Text {
   text.pad_start((width + text.char_count()) / 2).pad_end(width)
-}
-
-// The terminal that's being drawn on. One with 16 colors is sent the nearest that it has to any
-// other, which can be the same for two flowers, so theirs are chosen by hand.
-pub port Palette {
-  has_only_16() -> Bool
-}
-
-pub data TerminalPalette { support: ColorSupport }
-
-pub TerminalPalette is Palette {
-  fn has_only_16(self) -> Bool { @support is :ansi16 }
-}
-
-// This is for the tests that have no terminal.
-default Palette = TerminalPalette { support: :true_color }
-
-// Each form's color among 256, and among 16, where dark yellow has to pass for orange. White is the
-// terminal's own text color, so that it shows on a light background too.
-table tints(form: Form) -> (Color, Color) {
-  :white                                 => (:usual, :usual)
-  :yellow                                => (:numbered(220), :numbered(11))
-  :pink                                  => (:numbered(212), :numbered(13))
-  :orange                                => (:numbered(208), :yellow)
-  :crimson                               => (:numbered(161), :numbered(9))
-  :flat or :ruffled or :spiky or :pompon => (:numbered(71), :green)
-}
-
-pub fn tint(form: Form) -> Color {
-  (of_256, of_16) = tints(form)
-  if Palette.has_only_16() { of_16 } else { of_256 }
 }
 
 table symbol(form: Form) -> Str {

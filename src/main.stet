@@ -9,7 +9,7 @@ import extra/term_ui as ui
 import ./app { App }
 import ./evidence { Evidence }
 import ./games { Game, Outcome }
-import ./ink
+import ./palette { Palette, TerminalPalette }
 import ./puzzles { Puzzle }
 import ./view
 
@@ -35,11 +35,11 @@ const time_to_stop = 5s
 // Takes over the terminal, runs the view until it ends, and then puts the terminal back.
 fn run_on_screen(edit state: App) -> ui.Ending {
   (ending, received) = terminal.full_screen(time_to_stop, screen => with ScreenIo = screen.io() {
-    palette = ink.TerminalPalette { support: ScreenIo.palette() }
+    colors = TerminalPalette { support: ScreenIo.palette() }
     ui.run(
       edit state,
       ui.Options { uses_mouse: false, uses_alt: false },
-      (edit draft, edit provider) => with ui.View = edit provider, ink.Palette = palette {
+      (edit draft, edit provider) => with ui.View = edit provider, Palette = colors {
         view.show(edit draft)
       },
     )

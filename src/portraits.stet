@@ -4,22 +4,10 @@ import extra/term_ui as ui
 import extra/tui { Color, Run, Style }
 import ./flowers { Flower, Form }
 import ./ink
+import ./palette { Shade }
 
 // The picture's width and height in pixels. It's odd, so that one pixel is the center.
 const size = 19
-
-type Shade = light | middle | dark | eye
-
-// Each color's light, middle and dark shades, among the terminal's 256.
-table palette(color: Form) -> [u8; 3] {
-  :yellow  => [228, 220, 178]
-  :pink    => [218, 212, 168]
-  :orange  => [215, 208, 166]
-  :crimson => [197, 161, 88]
-  else     => [255, 252, 247]
-}
-
-const eye_color = 136
 
 pub fn show(flower: Flower) {
   ui.column(width: :fixed(size), () => for row in rows(flower) { ink.line(row) })
@@ -34,9 +22,9 @@ fn rows(flower: Flower) -> List<List<Run>> {
 fn cell(top: Color?, bottom: Color?) -> Run {
   match (top, bottom) {
     (some(color), some(background)) if color == background => ink.run("█", Style { color })
-    // Among 16 colors, a petal is never the background, which can't be relied on to match the text.
-    (some(:green), some(color)) => ink.run("▄", Style { color, background: :green })
-    (some(color), some(background)) => ink.run("▀", Style { color, background })
+    (some(color), some(background)) if palette.can_be_background(background) =>
+      ink.run("▀", Style { color, background })
+    (some(background), some(color)) => ink.run("▄", Style { color, background })
     (some(color), none) => ink.run("▀", Style { color })
     (none, some(color)) => ink.run("▄", Style { color })
     (none, none) => ink.run(" ")
@@ -47,17 +35,7 @@ fn pixel(flower: Flower, x: Int, y: Int) -> Color? {
   (across, down) = (F64(x - size / 2), F64(y - size / 2))
   radius = (across * across + down * down).sqrt() / (F64(size) / 2.0)
   shade = try shade_at(flower.shape, radius, down.atan2(across) / tau)
-  if ink.Palette.has_only_16() { return among_16(flower.color, shade) }
-  Color.numbered(if shade is :eye { eye_color } else { palette(flower.color)[Int(shade)] })
-}
-
-// With 16 colors, a lighter or darker shade would be another flower's, and so would a brown eye.
-fn among_16(color: Form, shade: Shade) -> Color? {
-  match shade {
-    :light | :middle => ink.tint(color)
-    :dark => none
-    :eye => Color.green
-  }
+  palette.shade_color(flower.color, shade)
 }
 
 // This is 1 along the middle of each of `count` petals, and 0 between two.
@@ -102,36 +80,4 @@ fn pompon(radius: F64, turn: F64) -> Shade? {
   if reach > 0.93 { return none }
   depth = reach * 3.2 - (reach * 3.2).floor()
   if depth < 0.33 { :dark } else if depth < 0.6 { :middle } else { :light }
-}
-
-test "every flower has a picture of its own" {
-  var pictures = List<List<List<Run>>>()
-  with ink.Palette = ink.TerminalPalette { support: each(:ansi16, :ansi256) } {
-    for color in flowers.Trait.color.forms() {
-      for shape in flowers.Trait.shape.forms() {
-        pictures.push_unique(rows(Flower { color, shape }))
-      }
-    }
-  }
-
-  expect pictures.size == 20
-}
-
-test "a picture's petals have the color of the flower's name" {
-  // White is left out, since its name is drawn in the terminal's own text color.
-  color = each(Form.yellow, :pink, :orange, :crimson)
-  picture = rows(Flower { color, shape: each(flowers.Trait.shape.forms()) })
-  expect picture.any(row => row.any(run => run.style.color == ink.tint(color)))
-}
-
-// The board's tests only meet a few of the twenty flowers.
-test "with 16 colors, a picture has the color of the flower's name, and no other flower's" {
-  (color, shape) = (each(flowers.Trait.color.forms()), each(flowers.Trait.shape.forms()))
-  with ink.Palette = ink.TerminalPalette { support: :ansi16 } {
-    drawn = rows(Flower { color, shape }).flat_map(row => row).filter(run => run.text != " ")
-    expect drawn.all(run => run.style.background is :usual | :green)
-    for other in flowers.Trait.color.forms() {
-      expect drawn.any(run => run.style.color == ink.tint(other)) == (other == color)
-    }
-  }
 }

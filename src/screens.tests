@@ -125,7 +125,8 @@ pub fn Strip.style(self) -> Style? {
   if found.size == 1 { found[0] } else { none }
 }
 
-// How things ought to look. These are written out again here, so that a slip in ink.stet shows.
+// How things ought to look. These are written out again here, so that a slip in ink.stet or
+// palette.stet shows.
 pub table legend(form: Form) -> (Str, Color) {
   :white   => ("■", :usual)
   :yellow  => ("■", :numbered(220))
