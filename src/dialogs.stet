@@ -3,12 +3,10 @@ import extra/term_ui as ui
 import ./app { App, Dialog }
 import ./crosses { Pot }
 import ./games
+import ./help_panel
 import ./ink
 import ./page_panel
 import ./portraits
-import ./verdicts { Verdict }
-
-const help_indent = 14
 
 pub fn show(edit state: App, dialog: Dialog) {
   match dialog {
@@ -55,57 +53,13 @@ pub fn show(edit state: App, dialog: Dialog) {
   }
 }
 
-table meaning(verdict: Verdict) -> Str {
-  :fits       => "These counts explain the seedlings. Others may too."
-  :open       => "The blanks can still be filled in so that it fits."
-  :unlikely   => "It could have happened, but only by rare luck."
-  :impossible => "These counts couldn't give a seedling that you grew."
-}
-
 fn help(edit state: App) {
   // The help is tall enough to cover the board's heading, so it repeats the puzzle's number.
   title = "What the Seedlings Reveal: puzzle {state.game.number}"
-  ui.dialog("help", title, width: :fixed(76), gap: 1, () => {
-    ui.column(() => {
-      ui.text(
-        "You've inherited six unlabeled dahlias, A to F. Each has 0 to 4 copies of four genes. "
-          + "A plant has four slots for a gene, and a seedling gets two of each parent's, at random. "
-          + "So a parent with 1 copy passes on 0 or 1, one with 2 passes 0, 1 or 2, and one with 3 passes 1 or 2."
-      )
-      step("1. Sow", "Press two letters, then s. There's room for {games.garden_rows} rows.")
-      step("2. Guess", "Move with the arrows. Type 0 to 4. Space clears, u undoes.")
-      step("3. Compare", "Tab goes through your crosses. Look for a mirror image.")
-      step("4. Choose", "Press r to stop sowing and see which flower is wanted,")
-      step("", "then pick its parents. You're scored on their true odds.")
-      step("Notebook", "Press w for a plant's chances. You may read {games.page_limit} plants.")
-    })
-
-    ui.column(() => {
-      for verdict in Verdict.all {
-        label = "{ink.verdict_symbol(verdict)} {verdict.name}".pad_end(help_indent)
-        ink.line([ink.run(label, ink.verdict_style(verdict)), ink.run(meaning(verdict))])
-        if verdict is :open {
-          step("", "Each cross is judged alone: two may need different counts.")
-        }
-
-        if verdict is :unlikely { step("", "A right guess now and then gets this label too.") }
-      }
-
-      ink.line([
-        ink.run("≠".pad_end(help_indent), ink.warning),
-        ink.run("The plant itself would bloom differently."),
-      ])
-
-      step("Standing", "Colors and Shapes are each best, or like 38× worse if the")
-      step("", "best counts are 38 times as likely to give your garden.")
-      step("", "The true counts aren't always the best ones.")
-      close_keys(edit state)
-    })
+  ui.dialog("help", title, width: :fixed(76), () => {
+    help_panel.show()
+    close_keys(edit state)
   })
-}
-
-fn step(name: Str, detail: Str) {
-  ink.line([ink.run(name.pad_end(help_indent), ink.strong), ink.run(detail)])
 }
 
 fn request(edit state: App) {
