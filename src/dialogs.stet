@@ -2,53 +2,20 @@
 import extra/term_ui as ui
 import ./app { App, Dialog }
 import ./crosses { Pot }
-import ./games
 import ./help_panel
 import ./ink
 import ./page_panel
 import ./portraits
+import ./questions
 
 pub fn show(edit state: App, dialog: Dialog) {
   match dialog {
     :help => help(edit state)
-    :open_request => {
-      rows_left = games.garden_rows - state.game.garden.size
-      unused = if rows_left > 0 {
-        " You still have {rows_left.with_noun("row", "rows")} of garden."
-      } else {
-        ""
-      }
-
-      if confirm(
-        edit state,
-        "Open the request?",
-        "You won't be able to sow any more.{unused} You can still change your table.",
-      ) {
-        state.game.open_request()
-        state.dialog = :request
-      }
-    }
+    :open_request => questions.confirm_opening(edit state)
     :request => request(edit state)
-    :choose => {
-      if confirm(
-        edit state,
-        "Choose {state.cross.title()}?",
-        "This ends the game. You'll be scored on this pair's true odds of the requested flower.",
-      ) {
-        state.game.choose(state.cross)
-      }
-    }
-    :quit => if confirm(edit state, "Quit?", "This game isn't saved.") { ui.quit() }
-    :open_page(pot) => {
-      if confirm(
-        edit state,
-        "Read {pot.letter}'s page?",
-        "You have {state.game.pages_left().with_noun("page", "pages")} left in this game. Once you've read one, you can reopen it for free.",
-      ) {
-        state.game.read_page(pot)
-        state.dialog = :page(pot)
-      }
-    }
+    :choose => questions.confirm_choice(edit state)
+    :quit => questions.confirm_quitting(edit state)
+    :open_page(pot) => questions.confirm_reading(edit state, pot)
     :page(pot) => page(edit state, pot)
   }
 }
@@ -107,20 +74,4 @@ pub fn quit_key(edit state: App) {
   if ui.is_pressed(:char('q')) {
     if state.has_work_to_lose() { state.dialog = :quit } else { ui.quit() }
   }
-}
-
-// Asks a question, and returns true when it's answered with y. Any answer closes it.
-fn confirm(edit state: App, title: Str, detail: Str) -> Bool {
-  var is_confirmed = false
-  ui.dialog(title, title, gap: 1, () => {
-    ui.text(detail)
-    is_confirmed = ui.is_pressed(:char('y'), help: "yes")
-    if is_confirmed or ui.is_pressed(:char('n'), help: "no") or ui.is_pressed(:escape) {
-      state.dialog = none
-    }
-
-    ui.key_help()
-  })
-
-  is_confirmed
 }

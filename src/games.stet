@@ -172,7 +172,9 @@ pub fn Game.undo(edit self) -> Change? {
   change
 }
 
-pub fn Game.can_sow(self) -> Bool { @stage is :sowing and @garden.size < garden_rows }
+pub fn Game.rows_left(self) -> Int { garden_rows - @garden.size }
+
+pub fn Game.can_sow(self) -> Bool { @stage is :sowing and @rows_left() > 0 }
 
 // Grows one row of a cross, if there's room and it isn't too late.
 pub fn Game.sow(edit self, cross: Cross) {

@@ -8,10 +8,9 @@ import ./ink { line, muted, run }
 pub const width = 37
 
 pub fn show(state: App) {
-  garden = state.game.garden
-  rows_left = games.garden_rows - garden.size
+  rows_left = state.game.rows_left()
   ui.panel("Garden: {rows_left.with_noun("row", "rows")} left", width: :fixed(width), () => {
-    for row in garden { sown_row(state, row) }
+    for row in state.game.garden { sown_row(state, row) }
     for _ in 0..rows_left { line([run("    " + "·".repeat(games.row_size), muted)]) }
     ui.spacer()
     line([run(next_step(state))])

@@ -1,7 +1,6 @@
 // What the help says, and how it opens and closes.
 import ./app { App }
 import ./screens { screen_after, sown_after, words_from }
-import ./verdicts { Verdict }
 
 // The words on each row of the help's box, on 80 by 24.
 fn help_rows() -> List<Text> {

@@ -1,7 +1,3 @@
-// The questions that come before each step that can't be undone.
-import extra/term_ui as ui
-import ./app { App }
-import ./crosses { Pot }
 import ./games { Stage }
 import ./screens { open_request, screen_after, sown_after, state_after }
 
