@@ -11,8 +11,8 @@
    pair can't give the requested flower, and 100 only if no pair is better. Some pair can always give it.
 6. I never get more garden than there is, and what I've grown never changes.
 7. The hidden counts stay hidden until I've chosen, and they never change during a game.
-8. Neither typing in my table nor `u` ever changes a pair that I've picked and haven't since sown or
-   left. I pick a pair by naming it, or by tabbing to it once the request is open.
+8. Neither typing in my table nor `u` ever changes a pair that I've held and haven't since sown or
+   left. I hold a pair by naming it, or by tabbing to it once the request is open.
 9. The odds that I'm shown at the end are the true ones, and only the best pairs get a star.
 10. However unlucky my seedlings were, the notebook never rules out a true count, and true counts never
     stand as `impossible` or `≠`.

@@ -38,7 +38,7 @@ It needs a UTF-8 terminal of at least 80 by 24, and looks best with 256 colors.
 | Enter | Choose the pair on show for the request |
 | `n`, `?`, `q` | New puzzle (at the end), help, quit |
 
-You *pick* a pair by naming it, or by tabbing to it once the request is open. It then stays on show
+You *hold* a pair by naming it, or by tabbing to it once the request is open. It then stays on show
 until you sow it, name another or press Tab or Shift-Tab. At other times, typing a guess turns to a
 sown cross of that plant, and `u` brings back the pair that was on show before the change. Each `u`
 goes back one more change, as far as the blank table, and puts the cursor on its cell. There's no redo.
@@ -109,8 +109,8 @@ Below, a *filling* is a way to fill in the blanks in your guesses.
 - **Undo.** Every guess that alters the table can be taken back, until the final choice. Undo brings
   back exactly your earlier tables, newest first, and ends at the blank one. It gives back no row or
   page. It puts the cursor on the changed cell, and shows the pair that was on show before the change,
-  unless a picked pair is staying on show. A half-named pair goes on waiting for its second letter.
-- **A picked pair** stays on show through any guess or undo. Naming a pair picks it, and tabbing to one
+  unless a held pair is staying on show. A half-named pair goes on waiting for its second letter.
+- **A held pair** stays on show through any guess or undo. Naming a pair holds it, and tabbing to one
   does just if the request is open. Sowing spends its row on the pair on show, and ends that pair's
   stay only if a row was sown.
 - **Dealing.** Every puzzle that's dealt keeps the rules for plants and requests in NOTES.md, including
@@ -146,7 +146,7 @@ The compiler also checks what can get at the answers:
 - **That the five flower colors differ,** with 16 colors as with 256, and that with 16 each is the same
   wherever it's shown, pictures included. That's checked in what's sent to the terminal.
 - **The keys,** including the questions that come first, and that no key replaces a game in progress.
-  A picked pair stays on show until a key sows it or names another, or Tab or Shift-Tab is pressed.
+  A held pair stays on show until a key sows it or names another, or Tab or Shift-Tab is pressed.
   `u` undoes, but not while a box is open, and says so if there's nothing to undo. Random keys are
-  compared with a model that keeps every earlier table, and with one that follows your pick.
+  compared with a model that keeps every earlier table, and with one that follows the held pair.
 - **That dealing finishes,** that its puzzles vary, and that a number always deals the same one.

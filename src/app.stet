@@ -13,8 +13,8 @@ pub data App {
   gene: Gene = :red,
   // The pair that's being looked at, which needn't have been sown.
   cross: Cross = Cross { mother: :a, father: :b },
-  // The player picked that pair, by its letters or by Tab once the request was open, and hasn't
-  // since sown or left it.
+  // A held pair stays on show through guesses and undos. Naming a pair holds it, and so does
+  // tabbing to it once the request is open. Sowing it or leaving it releases it.
   is_held: Bool = false,
   // A new pair is named by two letters. This is the first, until the second is typed.
   first_parent: Pot? = none,
@@ -65,7 +65,7 @@ pub fn App.type_guess(edit self, copies: Copies?) {
 }
 
 // Takes back the latest change to the table, and returns to where it was made. But as with a guess,
-// a held pair stays, or the next key could sow or choose one that the player didn't pick.
+// a held pair stays, or the next key could sow or choose one that the player didn't mean.
 pub fn App.undo(edit self) {
   claim @is_held == old @is_held and @first_parent == old @first_parent
   claim if @is_held { @cross == old @cross }
@@ -112,7 +112,7 @@ pub fn App.name_parent(edit self, pot: Pot) {
 // Looks at the next pair if `step` is 1, and the previous one if it's -1. Until the request is
 // open, that's among the ones that were sown.
 pub fn App.step_cross(edit self, step: Int) {
-  // While sowing, that's only a look. After that, it's a way to pick the final choice.
+  // While sowing, that's only a look. After that, the pair may be the final choice.
   claim @is_held == (@game.stage is not :sowing)
 
   @first_parent = none
