@@ -1,8 +1,8 @@
 // The state of the interface, and what the player can do to it. The rules are in games.stet.
 import ./crosses { Cross, Pot }
+import ./flowers { Gene }
 import ./games { Game }
 import ./genes { Copies }
-import ./guesses { Gene }
 
 pub type Dialog = help | open_request | request | choose | quit | open_page(Pot) | page(Pot)
 

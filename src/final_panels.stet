@@ -3,7 +3,7 @@ import extra/term_ui as ui
 import extra/tui { Run, Style }
 import ./app { App }
 import ./crosses { Cross }
-import ./flowers { Flower }
+import ./flowers { Flower, Gene }
 import ./games { Game, Outcome }
 import ./garden_panel
 import ./guesses { Forecast }
@@ -76,10 +76,10 @@ pub fn result(game: Game, outcome: Outcome) {
   puzzle = outcome.puzzle
   odds = outcome.odds(outcome.choice)
   right = crosses.Pot.all.sum(pot => {
-    guesses.Gene.all.count(gene => game.guess(pot).cell(gene) == outcome.copies(pot, gene))
+    Gene.all.count(gene => game.guess(pot).cell(gene) == outcome.copies(pot, gene))
   })
 
-  cells = crosses.Pot.all.size * guesses.Gene.all.size
+  cells = crosses.Pot.all.size * Gene.all.size
 
   ui.panel("Result", width: :fill, () => ui.row(gap: 1, padding: (1, 0), () => {
     portraits.show(puzzle.request)

@@ -117,7 +117,7 @@ test "the pair on show is the one chosen, and the end shows the model's odds and
   expect screen.text().contains("Maybe next year.") == (chosen == 0)
 
   right = Pot.all.sum(pot => {
-    guesses.Gene.all.count(gene => state.game.guess(pot).cell(gene) == outcome.copies(pot, gene))
+    Gene.all.count(gene => state.game.guess(pot).cell(gene) == outcome.copies(pot, gene))
   })
 
   expect screen.text().contains("Table: {right} of 24")

@@ -31,6 +31,22 @@ pub data Dose { upper: Copies, lower: Copies }
 
 pub const all_doses = List.filled_by(25, index => Dose { upper: index / 5, lower: index % 5 })
 
+// The four genes, in the order of the table's columns.
+pub table Gene | title: Str | of: Trait {
+  red          | "Red"      | :color
+  yellow       | "Yellow"   | :color
+  ball         | "Ball"     | :shape
+  curl         | "Curl"     | :shape
+}
+
+// This gene's count, in a dose of its own trait.
+pub fn Gene.copies_in(self, dose: Dose) -> Copies {
+  match self {
+    :red | :ball => dose.upper
+    :yellow | :curl => dose.lower
+  }
+}
+
 pub data Plant { color: Dose, shape: Dose }
 
 // What can be seen of a plant.
@@ -56,6 +72,9 @@ pub fn Plant.dose(self, of: Trait) -> Dose {
     :shape => @shape
   }
 }
+
+// This plant's count of a gene.
+pub fn Plant.copies(self, gene: Gene) -> Copies { gene.copies_in(@dose(gene.of)) }
 
 pub fn Plant.flower(self) -> Flower {
   Flower { color: @color.form(:color), shape: @shape.form(:shape) }

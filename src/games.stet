@@ -3,9 +3,9 @@
 import random { Rng }
 import ./crosses { Cross, Pot }
 import ./evidence { Brood, Column, Evidence }
-import ./flowers { Flower, Plant, Trait }
+import ./flowers { Flower, Gene, Plant, Trait }
 import ./genes { Copies }
-import ./guesses { Gene, Guess, is_blank_or }
+import ./guesses { Guess, is_blank_or }
 import ./notebook { Page }
 import ./puzzles { Puzzle }
 import ./standings { Standing }
@@ -375,7 +375,7 @@ pub fn Outcome.copies(self, pot: Pot, gene: Gene) -> Copies {
     :curl => plant.shape.lower
   }
 
-  Guess.exactly(@puzzle.plant(pot)).cell(gene) else panic("an exact guess has no blanks")
+  @puzzle.plant(pot).copies(gene)
 }
 
 // The true odds that a seedling of this cross has the requested flower.

@@ -195,8 +195,8 @@ fn Game.random_twin(self, edit rng: Rng) -> Game {
 
 fn fill_in_the_truth(edit game: Game) {
   for pot in Pot.all {
-    truth = Guess.exactly(game.puzzle.plant(pot))
-    for gene in Gene.all { game.set_guess(pot, gene, truth.cell(gene), a_b) }
+    plant = game.puzzle.plant(pot)
+    for gene in Gene.all { game.set_guess(pot, gene, plant.copies(gene), a_b) }
   }
 }
 

@@ -1,22 +1,6 @@
 // A row of the player's table, in which any cell may still be blank.
-import ./flowers { Dose, Flower, Form, Plant, Trait }
+import ./flowers { Dose, Flower, Form, Gene, Plant, Trait }
 import ./genes { Copies }
-
-// The table's columns.
-pub table Gene | title: Str | of: Trait {
-  red          | "Red"      | :color
-  yellow       | "Yellow"   | :color
-  ball         | "Ball"     | :shape
-  curl         | "Curl"     | :shape
-}
-
-// This gene's count, in a dose of its own trait.
-pub fn Gene.copies_in(self, dose: Dose) -> Copies {
-  match self {
-    :red | :ball => dose.upper
-    :yellow | :curl => dose.lower
-  }
-}
 
 pub data DoseGuess { upper: Copies? = none, lower: Copies? = none }
 
@@ -43,14 +27,6 @@ pub fn DoseGuess.fillings(self) -> List<Dose> {
 pub fn DoseGuess.is_complete(self) -> Bool { @upper is not none and @lower is not none }
 
 pub spec fn DoseGuess.has_blank(self) -> Bool { @upper is none or @lower is none }
-
-// The guess that has every one of this plant's counts.
-pub fn Guess.exactly(plant: Plant) -> Guess {
-  Guess {
-    color: DoseGuess { upper: plant.color.upper, lower: plant.color.lower },
-    shape: DoseGuess { upper: plant.shape.upper, lower: plant.shape.lower },
-  }
-}
 
 // Whether this plant is one way to fill in the blanks.
 pub spec fn Guess.allows(self, plant: Plant) -> Bool {

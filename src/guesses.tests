@@ -1,3 +1,5 @@
+import ./samples { right_guess }
+
 fn color_guess(red: Copies?, yellow: Copies?) -> Guess {
   Guess { color: DoseGuess { upper: red, lower: yellow } }
 }
@@ -40,7 +42,7 @@ test "a flower's range runs from the worst filling of both traits to the best" {
 
 test "a right guess forecasts the true odds" (mother: Plant, father: Plant, child: Plant) {
   odds = flowers.flower_odds(mother, father, child.flower())
-  expect forecast_flower(Guess.exactly(mother), Guess.exactly(father), child.flower())
+  expect forecast_flower(right_guess(mother), right_guess(father), child.flower())
     == Forecast { low: odds, high: odds, outcomes: 1_679_616 }
 }
 

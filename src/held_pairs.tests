@@ -2,7 +2,7 @@
 import random
 import ./app { App }
 import ./crosses { Cross, Pot }
-import ./guesses { Gene }
+import ./flowers { Gene }
 import ./screens { open_request, screen_after, shift_tab, sown_after, state_after, words_from }
 
 test "typing a guess turns to a cross that it bears on" {

@@ -1,9 +1,8 @@
 // A plant's page: the chance of each of its counts, with all of the evidence weighed together.
 import ./crosses { Cross, Pot }
 import ./evidence { Brood, Column, Evidence }
-import ./flowers { Dose, Trait }
+import ./flowers { Dose, Gene, Trait }
 import ./genes { Copies }
-import ./guesses { Gene }
 
 const counts: [Copies; 5] = [0, 1, 2, 3, 4]
 

@@ -1,5 +1,4 @@
 import ./flowers { Flower, Form }
-import ./guesses { Guess }
 import ./model
 import ./samples { Luck }
 
@@ -22,7 +21,7 @@ test "however unlucky the seedlings were, no true count is ruled out" {
   for pot in Pot.all {
     shown = page(sample.seen, pot)
     for gene in Gene.all {
-      truth = Guess.exactly(sample.plants[Int(pot)]).cell(gene) else panic("it has no blanks")
+      truth = sample.plants[Int(pot)].copies(gene)
       expect shown.chance(gene, truth) is not :ruled_out(_)
     }
   }

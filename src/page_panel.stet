@@ -2,9 +2,9 @@
 import extra/term_ui as ui
 import extra/tui { Run, Style }
 import ./crosses { Pot }
+import ./flowers { Gene }
 import ./games { Game }
 import ./genes { Copies }
-import ./guesses { Gene }
 import ./ink { line, muted, run, strong }
 import ./notebook { Chance }
 

@@ -1,9 +1,19 @@
-// Gardens to weigh in the tests, including ones whose luck is far worse than a game will ever see.
+// Right guesses for the tests, and gardens to weigh, including ones whose luck is far worse than a
+// game will ever see.
 import random { Rng }
 import ./crosses
 import ./evidence { Brood, Evidence }
 import ./flowers { Dose, Flower, Plant, Trait }
+import ./guesses { DoseGuess, Guess }
 import ./model
+
+// The guess that has every one of this plant's counts.
+pub fn right_guess(plant: Plant) -> Guess {
+  Guess {
+    color: DoseGuess { upper: plant.color.upper, lower: plant.color.lower },
+    shape: DoseGuess { upper: plant.shape.upper, lower: plant.shape.lower },
+  }
+}
 
 // Seedlings come up at their true odds, or each possible flower is as likely as any other, or they
 // all have the rarest one.

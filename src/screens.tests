@@ -4,9 +4,8 @@ import extra/term_ui as ui
 import extra/tui { Color, Event, Frame, Style }
 import ./app { App }
 import ./crosses { Pot }
-import ./flowers { Form }
+import ./flowers { Form, Gene }
 import ./games { Game, Outcome }
-import ./guesses { Gene }
 import ./verdicts { Verdict }
 import ./view
 

@@ -1,13 +1,12 @@
 import random
 import ./evidence { Brood }
 import ./crosses { Cross }
-import ./flowers { Flower, Plant }
-import ./guesses { Gene }
+import ./flowers { Flower, Gene, Plant }
 import ./model
-import ./samples { Luck }
+import ./samples { Luck, right_guess }
 
 fn guessing(doses: [Dose]) -> [Guess; 6] {
-  crosses.by_pot(pot => Guess.exactly(Plant { color: doses[Int(pot)], shape: doses[Int(pot)] }))
+  crosses.by_pot(pot => right_guess(Plant { color: doses[Int(pot)], shape: doses[Int(pot)] }))
 }
 
 test "N is rounded to the nearest whole number first, and only then down to a power of ten" {
@@ -69,6 +68,6 @@ test "a table that's near a possible one stands as the model says" {
 
 test "however unlucky the seedlings were, the true counts have a ratio" {
   sample = samples.garden(each(20..45), each(Luck.even, :worst))
-  truth = crosses.by_pot(pot => Guess.exactly(sample.plants[Int(pot)]))
+  truth = crosses.by_pot(pot => right_guess(sample.plants[Int(pot)]))
   expect judge(sample.seen, truth, each(Trait.all)) is :best | :worse(_) | :far_worse(_)
 }

@@ -3,8 +3,8 @@ import extra/term_ui as ui
 import extra/tui { Run, Style }
 import ./app { App }
 import ./crosses { Pot }
+import ./flowers { Gene }
 import ./genes { Copies }
-import ./guesses { Gene }
 import ./ink { line, muted, run, strong }
 import ./standings { Standing }
 

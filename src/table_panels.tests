@@ -1,6 +1,5 @@
 // The table and its keys, the standings and the field guide.
 import extra/tui { Frame }
-import ./flowers
 import ./screens {
   down, left, legend, open_request, right, screen_after, state_after, strip, Strip, up, words_from,
 }

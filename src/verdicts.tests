@@ -1,6 +1,7 @@
 import random
 import ./genes { Copies }
 import ./model
+import ./samples { right_guess }
 
 // A guess whose shape is right for the flat flowers of `seedlings`.
 fn guess(red: Copies?, yellow: Copies?) -> Guess {
@@ -63,7 +64,7 @@ test "a later row can make a guess unlikely, or make up for an unlucky one" {
 
 test "one blank in either parent leaves a cross open" {
   var parents = [guess(0, 0), guess(0, 0)]
-  parents[each(0, 1)].set(each(guesses.Gene.all), none)
+  parents[each(0, 1)].set(each(flowers.Gene.all), none)
   expect judge(parents[0], parents[1], seedlings(:white, 18)) == :open
 }
 
@@ -96,8 +97,7 @@ test "a complete guess is impossible just if the model can't grow one of the see
       or model.seedlings_with(mother.shape, father.shape, flower.shape) == 0
   })
 
-  expect (judge(Guess.exactly(mother), Guess.exactly(father), seen) == :impossible)
-    == is_beyond_reach
+  expect (judge(right_guess(mother), right_guess(father), seen) == :impossible) == is_beyond_reach
 }
 
 test "the truth seldom looks unlikely" {
@@ -106,7 +106,7 @@ test "the truth seldom looks unlikely" {
     mother = Plant { color: flowers.all_doses[index / 25], shape: flowers.all_doses[index % 25] }
     father = Plant { color: mother.shape, shape: mother.color }
     seen = List.filled_by(18, _ => flowers.breed(mother, father, edit rng))
-    if judge(Guess.exactly(mother), Guess.exactly(father), seen) != :fits { unlikely += 1 }
+    if judge(right_guess(mother), right_guess(father), seen) != :fits { unlikely += 1 }
   }
 
   expect unlikely < 625 * 3 / 100
