@@ -260,7 +260,10 @@ spec fn Game.has_no_mistake(self, pot: Pot) -> Bool {
 }
 
 pub fn Game.verdict(self, cross: Cross) -> Verdict {
+  // The harm that must never happen: a player is told that right answers are impossible.
   claim if @has_no_mistake(cross.mother) and @has_no_mistake(cross.father) { result != :impossible }
+
+  // It's the verdict that the rules give, on the seedlings in all of this cross's rows.
   claim verdicts.is_deserved(result, @guess(cross.mother), @guess(cross.father), @seedlings(cross))
 
   verdicts.judge(@guess(cross.mother), @guess(cross.father), @seedlings(cross))

@@ -2,7 +2,8 @@
 //
 // Nothing here is given the hidden counts, so a verdict can't give them away. Whether a guess is
 // impossible is decided in whole numbers. Floats only ever choose among the other verdicts.
-import ./flowers { Dose, Flower, Form, Plant, Trait }
+// That right guesses are never impossible is claimed by `Game.verdict`, which has the true counts.
+import ./flowers { Dose, Flower, Form, Trait }
 import ./guesses { DoseGuess, Guess }
 
 // From best to worst. `open` means that the blanks can still be filled in so that the guess fits.
@@ -151,41 +152,6 @@ pub fn judge(mother: Guess, father: Guess, seen: [Flower]) -> Verdict {
   color = judge_forms(mother.color, father.color, Trait.color.forms(), seen)
   shape = judge_forms(mother.shape, father.shape, Trait.shape.forms(), seen)
   if Int(color) > Int(shape) { color } else { shape }
-}
-
-// The harm that must never happen: a player is told that right answers are impossible.
-pub proof fn the_truth_is_never_impossible(
-  mother: Plant,
-  father: Plant,
-  mother_guess: Guess,
-  father_guess: Guess,
-  seen: [Flower],
-) {
-  require mother_guess.color.allows(mother.color), mother_guess.shape.allows(mother.shape)
-  require father_guess.color.allows(father.color), father_guess.shape.allows(father.shape)
-  require every flower in seen { flowers.is_child(mother, father, flower) }
-
-  claim judge(mother_guess, father_guess, seen) != :impossible
-
-  // The true counts are themselves a filling that explains every seedling.
-  truth_is_possible(mother, father, mother_guess.color, father_guess.color, :color, seen)
-  truth_is_possible(mother, father, mother_guess.shape, father_guess.shape, :shape, seen)
-}
-
-proof fn truth_is_possible(
-  mother: Plant,
-  father: Plant,
-  hers: DoseGuess,
-  his: DoseGuess,
-  of: Trait,
-  seen: [Flower],
-) {
-  require hers.allows(mother.dose(of)), his.allows(father.dose(of))
-  require every flower in seen { flowers.is_child(mother, father, flower) }
-
-  claim is_possible(hers, his, of.forms(), seen)
-
-  prove explains(mother.dose(of), father.dose(of), of.forms(), seen)
 }
 
 // The player can always be told which seedlings rule a guess out.

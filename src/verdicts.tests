@@ -1,4 +1,5 @@
 import random
+import ./flowers { Plant }
 import ./genes { Copies }
 import ./model
 import ./samples { right_guess }
