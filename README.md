@@ -159,91 +159,30 @@ choice, up and down turn through all six, with a ✓ on the true counts.
 
 NOTES.md has the finer rules.
 
-## What's proved
+## What's proved and what's only tested
 
-The proofs are about the game's rules. It's only tested that the screen shows what the game says, and
-that each key makes its own move and no other. The proofs also take three things as given, which are
-tested in every case: which counts make which flower, the odds of each color and shape, and how many
-seedlings it takes rare luck to get.
+The game's rules are proved, apart from the arithmetic that's named here. The screen and the keys are
+only tested. `stet prove --list-claims` prints each claim in full.
 
-Below, a *filling* is a way to fill in the blanks in your guesses.
+| About | This is proved, for every game | This is only tested |
+|-|-|-|
+| Seedlings | Each is one that its real parents can have. | They turn up at the right odds. |
+| Marks | A cross is impossible exactly when no way to fill in the blanks could give its seedlings, so a right guess never is. The other marks follow their rules too. | The test for rare luck is right. |
+| Expected seedlings | A range runs from the lowest odds that your blanks allow to the highest. | It's rounded correctly. |
+| Standings | `unfinished`, `impossible` and `≠` follow their rules, and true counts never get the last two. | `best` and the ratios are right. |
+| Pages | A count is ruled out exactly when no table that has it could give what you've seen, so a true count never is. The game gives out at most three plants' pages before you choose. | The percentages are right. |
+| The score | It comes from your pair's true odds. It's 100 exactly when no pair is better, and 0 exactly when yours can't give the flower. | The odds and stars are drawn correctly. |
+| Moves | The garden never has more than eight rows. No move changes a grown row, the plants or the request, and your choice and table are final once you've chosen. | Each key makes just its own move, and asks first where it should. |
+| Undo and held pairs | Undo brings back exactly your earlier tables. Neither a guess nor an undo changes a held pair. | No other key releases a pair that should stay held. |
+| Secrets | The game gives out no request while it's sealed, and no answers before you choose. Pages and standings depend only on what you've seen and typed. | The screen gives nothing away, and no key looks ahead in a copy of the game. |
+| Dealing | The dealer checks NOTES.md's rules for plants and requests on every deal, and its check lets no bad puzzle through. `n` never repeats the last puzzle's number. | Dealing finishes, puzzles vary, and a number always deals the same one. |
 
-- **Seedlings.** Every seedling in the garden is one that its two real parents can have, by passing
-  on two of their four copies of each gene.
-- **A parent's own flower** never contradicts a guess whose cells are each right or blank.
-- **Impossible.** A cross is judged on the seedlings of all of its rows, and no others. It's
-  impossible exactly when no filling could give them all, and then some color or shape grew that no
-  filling can give. It's never impossible if its parents' cells are each right or blank.
-- **Unlikely.** A possible cross is unlikely exactly when every filling that could give its seedlings
-  needs rare luck in some color or shape. Any other is open while a parent has a blank, and then fits.
-- **Expected seedlings.** The range for a color, a shape or a whole flower includes the odds of every
-  filling, and each of its ends is the odds of some filling.
-- **Standings.** Colors and Shapes each show the first of these that applies: `unfinished` if a cell is
-  blank, `impossible` if the counts couldn't give some seedling, and `≠` if some plant would bloom
-  differently. They show none of these otherwise, so true counts are never `impossible` or `≠`.
-  Whether a table is the best, or how much worse, is only tested.
-- **Pages.** A count is ruled out exactly when no table that has it could give all the flowers and
-  seedlings, so a true count never is. The page blames the plant's own flower if that's enough, and
-  otherwise the first-sown cross that rules the count out. A count is certain exactly when the other
-  four are ruled out. The percentages are only tested.
-- **Three pages.** Until the final choice, the game gives out at most three plants' pages, and you can
-  always reopen those. Reading one changes nothing else, and a new game has none read.
-- **Only what you've seen is weighed.** Pages depend only on the six plants' flowers and the garden.
-  Standings depend only on those and your table.
-- **The score** is your pair's true odds as a percentage of the best pair's, rounded down. It's 0 if
-  your pair can't give the requested flower, and otherwise at least 1. It's 100 exactly when no pair
-  has better odds. Some pair can always give that flower.
-- **The odds at the end** are those of each pair's two real parents, and the best odds are the highest
-  of them. Rounding them and drawing the stars is only tested.
-- **The garden** never has more than eight rows of 18. Sowing adds a row whenever there's room and the
-  request is sealed.
-- **A game only moves on.** It starts with an empty garden, a blank table and a sealed request. No
-  move changes a grown row, the plants or the request. Nothing is sown once the request is open, and
-  once you've chosen, your choice and your table are final. The game gives out no request while it's
-  sealed, and no answers before the final choice.
-- **Your table.** A guess changes its own cell and no other. Sowing, opening the request and choosing
-  leave the table alone.
-- **Undo.** Every guess that alters the table can be taken back, until the final choice. Undo brings
-  back exactly your earlier tables, newest first, and ends at the blank one. It gives back no row or
-  page. It puts the cursor on the changed cell, and shows the pair that was on show before the change,
-  unless a held pair is staying on show. A half-named pair goes on waiting for its second letter.
-- **A held pair** stays on show through any guess or undo. Naming a pair holds it, and tabbing to one
-  does just if the request is open. Sowing spends its row on the pair on show, and ends that pair's
-  stay only if a row was sown.
-- **Dealing.** Every puzzle that's dealt keeps the rules for plants and requests in NOTES.md, including
-  that only one table agrees with its flowers and true odds. The dealer checks those rules each time,
-  and tries again until they hold. What's proved is that its check lets no bad puzzle through.
-- **The next puzzle's number** is drawn at random from a million, and is never that of the one you've
-  just finished. That it deals other plants, and the ones that go with that number, is only tested.
+The proofs take three things as given: which counts make which flower, the odds of each color and
+shape, and how many seedlings it takes rare luck to get. Tests compare those with a separate model, in
+every case. Weights and percentages are compared with it on sample gardens. The screen is tested on
+sample games and random keys, and its colors in what's sent to terminals with 16 colors, more or none.
 
-The compiler also checks what can get at the answers:
+To run the proofs and then the tests, use these commands.
 
-- Once they're dealt, the hidden counts are only read to show a parent's flower, to grow seedlings and
-  for the final result.
-- Drawing the board can't sow, open the request, choose or show a page, even in a copy of the game.
-  The keys and boxes have to do those things, so it's only tested that they don't use a copy to look
-  ahead, or to read a fourth page.
-- The screen can only deal a puzzle by starting a new game, as `n` does.
-
-## What's only tested
-
-- **The odds,** and which counts give which flower. Every possible cross is compared with a separate
-  model that tries each draw. Samples check that seedlings turn up at those odds, independently.
-- **Which counts are rare.** Every count that a garden can show, at all odds that a cross can have, is
-  compared with exact arithmetic.
-- **Weights, ratios and percentages.** Sample gardens, with fair luck and with the worst, are compared
-  with a model that multiplies out every table in whole numbers. The program finds the best table and
-  the percentages with floats, and then divides the two tables' weights exactly.
-- **That the screen gives nothing away.** Before the final choice, games that differ only in hidden
-  counts or in a sealed request have to draw the same text in the same styles, and answer keys alike.
-  That's tried on sample games.
-- **That the screen shows what the game says.** In sample games, the seedlings, counts, bars, marks,
-  explanations, odds, standings, pages and answers are checked in place, many of them with their
-  colors. So is rounding.
-- **That the five flower colors differ,** with 16 colors as with 256, and that with 16 each is the same
-  wherever it's shown, pictures included. That's checked in what's sent to the terminal.
-- **The keys,** including the questions that come first, and that no key replaces a game in progress.
-  A held pair stays on show until a key sows it or names another, or Tab or Shift-Tab is pressed.
-  `u` undoes, but not while a box is open, and says so if there's nothing to undo. Random keys are
-  compared with a model that keeps every earlier table, and with one that follows the held pair.
-- **That dealing finishes,** that its puzzles vary, and that a number always deals the same one.
+    stet prove --thorough
+    stet test --thorough --scripts
