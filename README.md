@@ -161,8 +161,8 @@ NOTES.md has the finer rules.
 
 ## What's proved and what's only tested
 
-The game's rules are proved, apart from the arithmetic that's named here. The screen and the keys are
-only tested. `stet prove --list-claims` prints each claim in full.
+The proofs are about the game's rules. It's only tested that the screen shows what the game says, and
+that the keys do what they should. `stet prove --list-claims` prints each claim in full.
 
 | About | This is proved, for every game | This is only tested |
 |-|-|-|
